@@ -1,0 +1,46 @@
+// Rectangles as seen from above. The origin is a corner of the deck, x runs along the pallet's
+// length and y along its width.
+import ./job { Job }
+
+pub data Rect { x: Int, y: Int, length: Int, width: Int }
+
+// The bases of one layer's cartons, in order of x.
+pub type Layer = List<Rect>
+
+pub fn deck(job: Job) -> Rect {
+  Rect { x: 0, y: 0, length: job.pallet.length, width: job.pallet.width }
+}
+
+pub fn contact_area(a: Rect, b: Rect) -> Int {
+  width = min(a.y + a.width, b.y + b.width) - max(a.y, b.y)
+  if width <= 0 { return 0 }
+  length = min(a.x + a.length, b.x + b.length) - max(a.x, b.x)
+  if length <= 0 { 0 } else { length * width }
+}
+
+// Returns how far `base` sticks out past the deck's edge, on its worst side.
+pub fn overhang(job: Job, base: Rect) -> Int {
+  along_x = max(-base.x, base.x + base.length - job.pallet.length)
+  along_y = max(-base.y, base.y + base.width - job.pallet.width)
+  max(max(along_x, along_y), 0)
+}
+
+// Returns the range of positions in `layer` whose cartons are near enough along x to touch `base`.
+// Looking at only these keeps a layer of thousands of cartons quick.
+pub fn nearby(job: Job, layer: [Rect], base: Rect) -> (Size, Size) {
+  first = layer.partition_point(other => other.x + job.carton.long_side() <= base.x)
+  var end = first
+  while end < layer.size and layer[end].x < base.x + base.length { end += 1 }
+  (first, end)
+}
+
+// Returns how much of `base` lies on the cartons of `layer`.
+pub fn area_on(job: Job, layer: [Rect], base: Rect) -> Int {
+  (first, end) = nearby(job, layer, base)
+  layer[first..end].sum(other => contact_area(base, other))
+}
+
+// Returns how much of `base` is supported if it's put on top of these layers.
+pub fn support_on(job: Job, layers: [Layer], base: Rect) -> Int {
+  if layers.last() is some(top) { area_on(job, top, base) } else { contact_area(base, deck(job)) }
+}

@@ -1,0 +1,52 @@
+// The one judge of whether a stack is safe. The search only proposes stacks, and only a Load, which
+// nothing but `inspect` can make, is ever reported.
+import ./geometry { Layer, Rect }
+import ./job { Job }
+
+pub type Fault = too_tall | too_heavy | wrong_size | out_of_order | overlap | overhang | unsupported
+
+// The layers are listed from the bottom up.
+pub type Load { pub readonly job: Job, pub readonly layers: List<Layer> }
+
+pub fn carton_count(layers: [Layer]) -> Int { layers.sum(layer => layer.size) }
+
+pub fn Load.count(self) -> Int { carton_count(@layers) }
+
+pub fn inspect(job: Job, take layers: List<Layer>) -> Load {
+  if layers.size > job.layers_by_height() { fail Fault.too_tall }
+  if carton_count(layers) > job.cartons_by_weight() { fail Fault.too_heavy }
+  for level, layer in layers {
+    check_placement(job, layer)
+    check_no_overlap(layer)
+    check_support(job, layers[..level], layer)
+  }
+
+  Load { job, layers }
+}
+
+fn check_placement(job: Job, layer: [Rect]) {
+  carton = job.carton
+  for at, base in layer {
+    is_straight = base.length == carton.length and base.width == carton.width
+    is_turned = base.length == carton.width and base.width == carton.length
+    if not (is_straight or is_turned) { fail Fault.wrong_size }
+    if at > 0 and layer[at - 1].x > base.x { fail Fault.out_of_order }
+    if geometry.overhang(job, base) > job.overhang { fail Fault.overhang }
+  }
+}
+
+fn check_no_overlap(layer: [Rect]) {
+  for at, base in layer {
+    for later in at + 1..layer.size {
+      other = layer[later]
+      if other.x >= base.x + base.length { break }
+      if other.y < base.y + base.width and base.y < other.y + other.width { fail Fault.overlap }
+    }
+  }
+}
+
+fn check_support(job: Job, below: [Layer], layer: [Rect]) {
+  for base in layer {
+    if not job.is_enough_support(geometry.support_on(job, below, base)) { fail Fault.unsupported }
+  }
+}

@@ -1,0 +1,52 @@
+import ./samples { roomy_job, straight, turned }
+
+test "cartons may touch but not overlap" {
+  job = roomy_job()
+  expect inspect(job, [[straight(0, 0), straight(0, 2), turned(4, 0)]]).count() == 3
+  expect inspect(job, [[straight(0, 0), straight(0, 4), turned(3, 1)]]) fails Fault.overlap
+  expect inspect(job, [[straight(0, 0), straight(0, 0)]]) fails Fault.overlap
+}
+
+test "a layer holds the job's cartons, in order of x" {
+  job = roomy_job()
+  expect inspect(job, [[Rect { x: 0, y: 0, length: 2, width: 2 }]]) fails Fault.wrong_size
+  expect inspect(job, [[straight(4, 0), straight(0, 0)]]) fails Fault.out_of_order
+}
+
+test "the overhang limit holds on each side" {
+  job = Job { ..roomy_job(), overhang: 1, min_support: 0 }
+  expect inspect(job, [[straight(-1, -1), straight(9, 5)]]).count() == 2
+  base = each(straight(-2, 0), straight(10, 0), turned(0, -2), turned(0, 4))
+  expect inspect(job, [[base]]) fails Fault.overhang
+}
+
+test "only the deck supports the bottom layer" {
+  job = Job { ..roomy_job(), overhang: 2 }
+  expect inspect(job, [[straight(-1, 0)]]).count() == 1
+  expect inspect(job, [[straight(-2, 0)]]) fails Fault.unsupported
+}
+
+test "support adds up over the cartons below" {
+  job = roomy_job()
+  layers: List<Layer> = [[straight(0, 0), straight(5, 0)], [straight(2, 0)]]
+  expect inspect(job, layers).count() == 3
+  expect inspect(Job { ..job, min_support: 75_001 }, layers) fails Fault.unsupported
+}
+
+test "no carton floats, even if no support is required" {
+  job = Job { ..roomy_job(), min_support: 0 }
+  expect inspect(job, [[straight(0, 0)], [straight(4, 0)]]) fails Fault.unsupported
+  expect inspect(job, [[], [straight(0, 0)]]) fails Fault.unsupported
+}
+
+test "the limits count the pallet's own height and weight" {
+  var job = roomy_job()
+  column: List<Layer> = [[straight(0, 0)], [straight(0, 0)]]
+  job.pallet.deck_height = 98
+  job.pallet.weight = 9980
+  expect inspect(job, column).count() == 2
+  job.pallet.weight += 1
+  expect inspect(job, column) fails Fault.too_heavy
+  job.pallet.deck_height += 1
+  expect inspect(job, column) fails Fault.too_tall
+}
