@@ -1,12 +1,24 @@
 // The one judge of whether a stack is safe. The search only proposes stacks, and only a Load, which
 // nothing but `inspect` can make, is ever reported.
+import ./crush
 import ./geometry { Layer, Rect }
 import ./job { Job }
 
-pub type Fault = too_tall | too_heavy | wrong_size | out_of_order | overlap | overhang | unsupported
+pub type Fault =
+  | too_tall
+  | too_heavy
+  | wrong_size
+  | out_of_order
+  | overlap
+  | overhang
+  | unsupported
+  | crushed
 
-// The layers are listed from the bottom up.
-pub type Load { pub readonly job: Job, pub readonly layers: List<Layer> }
+pub type Load {
+  pub readonly job: Job,
+  pub readonly layers: List<Layer>,       // from the bottom up
+  pub readonly carried: List<List<Int>>,  // the load on each carton, as `crush.loads` gives it
+}
 
 pub fn carton_count(layers: [Layer]) -> Int { layers.sum(layer => layer.size) }
 
@@ -21,7 +33,9 @@ pub fn inspect(job: Job, take layers: List<Layer>) -> Load {
     check_support(job, layers[..level], layer)
   }
 
-  Load { job, layers }
+  carried = crush.loads(job, layers)
+  if not crush.are_bearable(job, carried) { fail Fault.crushed }
+  Load { job, layers, carried }
 }
 
 fn check_placement(job: Job, layer: [Rect]) {

@@ -50,3 +50,25 @@ test "the limits count the pallet's own height and weight" {
   job.pallet.deck_height += 1
   expect inspect(job, column) fails Fault.too_tall
 }
+
+test "a carton may carry exactly its crush limit" {
+  var job = roomy_job()
+  column: List<Layer> = [[straight(0, 0)], [straight(0, 0)], [straight(0, 0)]]
+  job.carton.crush_limit = 20
+  expect inspect(job, column).count() == 3
+  job.carton.crush_limit = 19
+  expect inspect(job, column) fails Fault.crushed
+}
+
+test "one crushed carton rejects the stack, even above the bottom layer" {
+  var job = Job { ..roomy_job(), min_support: 50_000 }
+  job.carton.crush_limit = 15
+  layers: List<Layer> = [
+    [straight(0, 0), straight(4, 0)],
+    [straight(2, 0)],
+    [turned(2, 0), turned(4, 0)],
+  ]
+  expect inspect(job, layers) fails Fault.crushed
+  job.carton.crush_limit = 20
+  expect inspect(job, layers).count() == 5
+}
