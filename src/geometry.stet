@@ -44,3 +44,18 @@ pub fn area_on(job: Job, layer: [Rect], base: Rect) -> Int {
 pub fn support_on(job: Job, layers: [Layer], base: Rect) -> Int {
   if layers.last() is some(top) { area_on(job, top, base) } else { contact_area(base, deck(job)) }
 }
+
+pub fn in_order(layer: [Rect]) -> Layer { layer.sorted_by(base => (base.x, base.y)) }
+
+// Returns the `count` cartons that are nearest the deck's center, so that a partial layer doesn't
+// weigh down one end of the pallet.
+pub fn most_central(job: Job, layer: [Rect], count: Int) -> Layer {
+  if count >= layer.size { return copy layer }
+  by_distance = layer.sorted_by(base => {
+    dx = 2 * base.x + base.length - job.pallet.length
+    dy = 2 * base.y + base.width - job.pallet.width
+    dx * dx + dy * dy
+  })
+
+  in_order(by_distance[..count])
+}

@@ -1,3 +1,4 @@
+import ./model
 import ./samples { roomy_job, straight, turned }
 
 test "cartons may touch but not overlap" {
@@ -71,4 +72,28 @@ test "one crushed carton rejects the stack, even above the bottom layer" {
   expect inspect(job, layers) fails Fault.crushed
   job.carton.crush_limit = 20
   expect inspect(job, layers).count() == 5
+}
+
+type Place = Int where -2 <= it <= 10
+data Drop { x: Place, y: Place, is_turned: Bool, starts_layer: Bool }
+
+// Keeps each carton that the model accepts, so that the stacks grow and stay near the limits.
+test "accepts just what the model does" (small: samples.SmallJob, drops: List<Drop>) {
+  job = small.job()
+  var layers = List<Layer>()
+  for drop in drops {
+    (length, width) = if drop.is_turned {
+      (small.width, small.length)
+    } else {
+      (small.length, small.width)
+    }
+
+    var trial = layers
+    if drop.starts_layer or trial.is_empty() { trial.push([]) }
+    edit top = trial[trial.size - 1]
+    top = geometry.in_order(top + [Rect { x: drop.x, y: drop.y, length, width }])
+    is_accepted = (inspect(job, trial).count() > 0) catch _ { false }
+    expect is_accepted == model.is_valid(job, trial)
+    if is_accepted { layers = trial }
+  }
 }

@@ -1,0 +1,99 @@
+// Plain grids, whose cartons all face one way and stand in columns. The best one is the load that
+// the search has to beat.
+import ./geometry { Layer, Rect }
+import ./job { Job, Length }
+
+// `columns` are counted along x and `rows` along y, and the carton's sides are named likewise.
+pub data Grid { length: Length, width: Length, columns: Int, rows: Int }
+
+pub fn Grid.size(self) -> Int { @columns * @rows }
+
+// Returns the grid's cartons with its first corner at (x, y).
+pub fn Grid.bases_at(self, x: Int, y: Int) -> Layer {
+  var layer = List<Rect>()
+  for column in 0..@columns {
+    for row in 0..@rows {
+      layer.push(Rect {
+        x: x + column * @length,
+        y: y + row * @width,
+        length: @length,
+        width: @width,
+      })
+    }
+  }
+
+  layer
+}
+
+pub fn Grid.centered(self, job: Job) -> Layer {
+  @bases_at(
+    (job.pallet.length - @columns * @length).floor_div(2),
+    (job.pallet.width - @rows * @width).floor_div(2),
+  )
+}
+
+// Returns how much of an end carton's side is on the deck when a line of cartons is centered on
+// it, or 0 if the line sticks out too far.
+fn end_contact(job: Job, deck_side: Length, side: Length, count: Int) -> Int {
+  overhang = max(count * side - deck_side + 1, 0) / 2
+  if overhang > job.overhang { 0 } else { min(max(side - overhang, 0), deck_side) }
+}
+
+// Returns the grid facing this way that has the most cartons, which may be none. A carton has to
+// touch the deck, so a line has at most two more than fit with no overhang.
+fn largest_facing(job: Job, length: Length, width: Length) -> Grid {
+  var best = Grid { length, width, columns: 0, rows: 0 }
+  for extra_columns in 0..3 {
+    for extra_rows in 0..3 {
+      columns = job.pallet.length / length + extra_columns
+      rows = job.pallet.width / width + extra_rows
+      corner_support = end_contact(job, job.pallet.length, length, columns)
+        * end_contact(job, job.pallet.width, width, rows)
+      if columns * rows > best.size() and job.is_enough_support(corner_support) {
+        best = Grid { length, width, columns, rows }
+      }
+    }
+  }
+
+  best
+}
+
+pub fn largest(job: Job) -> Grid {
+  straight = largest_facing(job, job.carton.length, job.carton.width)
+  turned = largest_facing(job, job.carton.width, job.carton.length)
+  if turned.size() > straight.size() { turned } else { straight }
+}
+
+// Returns how many cartons a column may have. The bottom one carries all of the others.
+pub fn column_height(job: Job) -> Int {
+  min(job.layers_by_height(), job.carton.crush_limit / job.carton.weight + 1)
+}
+
+// Returns how many cartons the best valid plain grid holds.
+pub fn best_count(job: Job) -> Int {
+  Int(min(i128(largest(job).size()) * column_height(job), i128(job.cartons_by_weight())))
+}
+
+// Drops the rows and columns that `count` cartons don't need. Tiny, heavy cartons would otherwise
+// be laid out by the billion, only for a few to be kept.
+fn Grid.shrunk_to(self, count: Int) -> Grid {
+  require count > 0
+
+  side = count.isqrt() + 1
+  columns = min(@columns, max(side, count.ceil_div(@rows)))
+  Grid { ..self, columns, rows: min(@rows, count.ceil_div(columns)) }
+}
+
+// Returns the layers of the best valid plain grid.
+pub fn best_stack(job: Job) -> List<Layer> {
+  var layers = List<Layer>(), left = best_count(job)
+  if left == 0 { return layers }
+  layer = largest(job).shrunk_to(left).centered(job)
+  while left > 0 {
+    count = min(left, layer.size)
+    layers.push(geometry.most_central(job, layer, count))
+    left -= count
+  }
+
+  layers
+}

@@ -1,0 +1,121 @@
+// The spec's rules in their slowest and plainest form. This calls none of the program's functions.
+import big { Integer }
+import ./geometry { Layer, Rect }
+import ./job { Job }
+
+data Fraction { numerator: Integer, denominator: Integer }
+
+fn whole(n: Int) -> Fraction {
+  Fraction { numerator: Integer.from_int(n), denominator: Integer.from_int(1) }
+}
+
+fn Fraction.plus(self, other: Fraction) -> Fraction {
+  Fraction {
+    numerator: @numerator.mul(other.denominator).add(other.numerator.mul(@denominator)),
+    denominator: @denominator.mul(other.denominator),
+  }
+}
+
+fn Fraction.scaled(self, up: Int, down: Int) -> Fraction {
+  Fraction { numerator: @numerator.mul_int(up), denominator: @denominator.mul_int(down) }
+}
+
+fn Fraction.exceeds(self, n: Int) -> Bool { @numerator.compare(@denominator.mul_int(n)) > 0 }
+
+fn shared_area(a: Rect, b: Rect) -> Int {
+  max(0, min(a.x + a.length, b.x + b.length) - max(a.x, b.x))
+    * max(0, min(a.y + a.width, b.y + b.width) - max(a.y, b.y))
+}
+
+fn is_placed_well(job: Job, layer: [Rect], below: [Rect], base: Rect) -> Bool {
+  carton = job.carton
+  support = below.sum(other => shared_area(base, other))
+  [(carton.length, carton.width), (carton.width, carton.length)].has((base.length, base.width))
+    and layer.count(other => shared_area(base, other) > 0) == 1
+    and base.x >= -job.overhang
+    and base.x + base.length <= job.pallet.length + job.overhang
+    and base.y >= -job.overhang
+    and base.y + base.width <= job.pallet.width + job.overhang
+    and support > 0
+    and i128(support) * 100_000 >= i128(base.length * base.width) * job.min_support
+}
+
+fn crushes_a_carton(job: Job, layers: [Layer]) -> Bool {
+  var carried = layers.map(layer => layer.map(_ => whole(0)))
+  for level in reverse 1..layers.size {
+    for at, upper in layers[level] {
+      passed = carried[level][at].plus(whole(job.carton.weight))
+      support = layers[level - 1].sum(lower => shared_area(upper, lower))
+      for under, lower in layers[level - 1] {
+        contact = shared_area(upper, lower)
+        if contact == 0 { continue }
+        carried[level - 1][under] = carried[level - 1][under].plus(passed.scaled(contact, support))
+      }
+    }
+  }
+
+  carried.any(layer => layer.any(load => load.exceeds(job.carton.crush_limit)))
+}
+
+pub fn is_valid(job: Job, layers: [Layer]) -> Bool {
+  if layers.is_empty() { return true }
+  pallet = job.pallet
+  if pallet.deck_height + layers.size * job.carton.height > pallet.height_limit { return false }
+  count = layers.sum(layer => layer.size)
+  if pallet.weight + count * job.carton.weight > pallet.weight_limit { return false }
+  var below: Layer = [Rect { x: 0, y: 0, length: pallet.length, width: pallet.width }]
+  for layer in layers {
+    if not layer.all(base => is_placed_well(job, layer, below, base)) { return false }
+    below = layer
+  }
+
+  not crushes_a_carton(job, layers)
+}
+
+// Tries a grid at every position. If its four corners are placed well, so are the other cartons.
+fn grid_fits(job: Job, length: Int, width: Int, columns: Int, rows: Int) -> Bool {
+  deck = Rect { x: 0, y: 0, length: job.pallet.length, width: job.pallet.width }
+  for x in -job.overhang..=min(job.overhang, deck.length + job.overhang - columns * length) {
+    for y in -job.overhang..=min(job.overhang, deck.width + job.overhang - rows * width) {
+      far_x = x + (columns - 1) * length
+      far_y = y + (rows - 1) * width
+      corners = [(x, y), (x, far_y), (far_x, y), (far_x, far_y)].map(((left, front)) => Rect {
+        x: left,
+        y: front,
+        length,
+        width,
+      })
+
+      if corners.all(base => is_placed_well(job, [base], [deck], base)) { return true }
+    }
+  }
+
+  false
+}
+
+// Returns the count of the best valid plain grid, for a small job.
+pub fn best_grid_count(job: Job) -> Int {
+  carton = job.carton
+  pallet = job.pallet
+  var per_layer = 0
+  for (length, width) in [(carton.length, carton.width), (carton.width, carton.length)] {
+    for columns in reverse 1..20 {
+      for rows in reverse 1..20 {
+        if columns * rows > per_layer and grid_fits(job, length, width, columns, rows) {
+          per_layer = columns * rows
+        }
+      }
+    }
+  }
+
+  var count = 0
+  while per_layer > 0 {
+    level = count / per_layer
+    if pallet.deck_height + (level + 1) * carton.height > pallet.height_limit { break }
+    if level * carton.weight > carton.crush_limit { break }
+    if pallet.weight + (count + 1) * carton.weight > pallet.weight_limit { break }
+    count += 1
+  }
+
+  count
+}
