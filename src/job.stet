@@ -14,6 +14,13 @@ pub type Weight = Int where 1 <= it <= max_weight
 pub type Allowance = Int where 0 <= it <= max_weight
 pub type Share = Int where 0 <= it <= whole_base
 
+pub type Thousandths = Decimal(3)
+
+// Shows a number of thousandths as the user would write it.
+pub fn number(thousandths: Int) -> Text {
+  Thousandths.units(thousandths).text().without_trailing_zeros()
+}
+
 pub data Carton {
   length: Length,
   width: Length,

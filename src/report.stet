@@ -1,0 +1,83 @@
+// The report for people to read.
+import ./geometry
+import ./inspection { Load }
+import ./job { Job, Thousandths, number }
+import ./summary { Placement, Summary, summarize }
+
+pub fn text(load: Load) -> Text {
+  facts = summarize(load)
+  overview(load, facts) + "\n" + position_table(facts.cartons)
+}
+
+// Says why the search found no place for even one carton.
+pub fn why_empty(job: Job) -> Str {
+  if job.layers_by_height() == 0 {
+    "one carton is over the height limit"
+  } else if job.cartons_by_weight() == 0 {
+    "one carton is over the weight limit"
+  } else {
+    "the deck is too small for one carton, with this overhang and support"
+  }
+}
+
+fn overview(load: Load, facts: Summary) -> Text {
+  job = load.job
+  var overhang = 0
+  for layer in load.layers {
+    for base in layer { overhang = max(overhang, geometry.overhang(job, base)) }
+  }
+
+  var least_support: Thousandths = 100, greatest_load: Thousandths = 0
+  for carton in facts.cartons {
+    least_support = min(least_support, carton.support_percent)
+    greatest_load = max(greatest_load, carton.load)
+  }
+
+  cartons = facts.count.with_noun("carton", "cartons")
+  layers = load.layers.size.with_noun("layer", "layers")
+  """
+    {cartons} in {layers} (the best plain grid holds {facts.plain_grid_count})
+
+    Height         {number(facts.height.units)} (limit {number(job.pallet.height_limit)})
+    Weight         {number(facts.weight.units)} (limit {number(job.pallet.weight_limit)})
+    Most overhang  {number(overhang)} (limit {number(job.overhang)})
+    Least support  {number(least_support.units)}% (required {number(job.min_support)}%)
+    Greatest load  {number(greatest_load.units)} (crush limit {number(job.carton.crush_limit)})
+
+    """
+}
+
+const headings: List<Text> = [
+  "carton", "layer", "x", "y", "z", "size x", "size y", "support %", "load",
+]
+
+fn cells(at: Int, carton: Placement) -> List<Text> {
+  amounts = [
+    carton.x,
+    carton.y,
+    carton.z,
+    carton.size_x,
+    carton.size_y,
+    carton.support_percent,
+    carton.load,
+  ]
+  var row: List<Text> = ["{at + 1}", "{carton.layer}"]
+  for amount in amounts { row.push(number(amount.units)) }
+  row
+}
+
+fn table_line(row: [Text], widths: [Int]) -> Text {
+  List.filled_by(row.size, column => row[column].pad_start(widths[column])).join("  ") + "\n"
+}
+
+// The cells are made twice, since keeping a million rows of them takes far more memory.
+fn position_table(cartons: [Placement]) -> Text {
+  var widths = headings.map(heading => Int(heading.size))
+  for at, carton in cartons {
+    for column, cell in cells(at, carton) { widths[column] = max(widths[column], cell.size) }
+  }
+
+  var lines = table_line(headings, widths)
+  for at, carton in cartons { lines.add(table_line(cells(at, carton), widths)) }
+  lines
+}
