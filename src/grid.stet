@@ -6,6 +6,11 @@ import ./job { Job, Length }
 // `columns` are counted along x and `rows` along y, and the carton's sides are named likewise.
 pub data Grid { length: Length, width: Length, columns: Int, rows: Int }
 
+// Returns the largest grid of cartons facing this way that fits in a rectangle.
+pub fn Grid.within(room_x: Int, room_y: Int, length: Length, width: Length) -> Grid {
+  Grid { length, width, columns: room_x / length, rows: room_y / width }
+}
+
 pub fn Grid.size(self) -> Int { @columns * @rows }
 
 // Returns the grid's cartons with its first corner at (x, y).

@@ -1,0 +1,55 @@
+// The places along one side of a layer where a cut is worth trying. Cartons can always be pushed
+// toward one edge, so a cut only needs to fall at a sum of carton sides.
+import ./job { Carton }
+
+// With more points than this, only cuts at whole long sides from an edge are tried.
+const max_fine_points = 400
+
+// How many straight cuts are tried in one piece. Only a very long, narrow layer has more.
+const max_straight_cuts = 200
+
+// The points are in order, and the first is 0.
+pub type Axis { pub readonly points: List<Int> }
+
+// A cut at `at`, with the positions in `points` of the sizes that it leaves on each side.
+pub data StraightCut { at: Int, before: Size, after: Size }
+
+// `spans` has the sizes of the layers that will be planned, and ends with the largest.
+pub fn Axis.new(carton: Carton, spans: [Int]) -> Axis {
+  longest = spans[spans.size - 1]
+  points = sums_of_sides(carton, longest) else spans.flat_map(span => long_sides(carton, span))
+  Axis { points: Set.of(points).keys().sorted() }
+}
+
+// Returns none if there are too many.
+fn sums_of_sides(carton: Carton, span: Int) -> List<Int>? {
+  var sums = Set<Int>()
+  for longs in 0..=span / carton.long_side() {
+    start = longs * carton.long_side()
+    for shorts in 0..=(span - start) / carton.short_side() {
+      sums.add(start + shorts * carton.short_side())
+      if sums.size > max_fine_points { return none }
+    }
+  }
+
+  sums.keys()
+}
+
+// Returns the places that are a whole number of long sides from either end of `span`.
+fn long_sides(carton: Carton, span: Int) -> List<Int> {
+  from_start = List.filled_by(span / carton.long_side() + 1, count => count * carton.long_side())
+  from_start + from_start.map(at => span - at)
+}
+
+// Returns the position of the last point that fits in `span`.
+pub fn Axis.position(self, span: Int) -> Size {
+  @points.partition_point(point => point <= span) - 1
+}
+
+// A cut past the middle is the mirror image of one before it, so it's left out.
+pub fn Axis.straight_cuts(self, span: Int) -> List<StraightCut> {
+  List.filled_by(min(@position(span / 2), max_straight_cuts), earlier => {
+    at = @points[earlier + 1]
+    StraightCut { at, before: earlier + 1, after: @position(span - at) }
+  })
+}

@@ -1,0 +1,130 @@
+// Finds dense ways to fill a rectangle with one layer of cartons. It works out the best way to fill
+// each smaller rectangle first, so that a cut is judged by looking up its pieces.
+import ./axis { Axis, StraightCut }
+import ./geometry { Layer, Rect }
+import ./grid { Grid }
+import ./job { Carton }
+
+type Division = block | cut_x(Int) | cut_y(Int)
+
+data Plan { count: Int, division: Division }
+
+// `counts` and `divisions` have an entry for each pair of a point of `xs` and a point of `ys`.
+pub type Planner {
+  carton: Carton,
+  xs: Axis,
+  ys: Axis,
+  counts: List<Int> = [],
+  divisions: List<Division> = [],
+}
+
+// Where a block goes if its piece of the layer has room to spare. Packing inward keeps cartons on
+// the deck, and packing outward gives the load flat sides for a mirrored layer to rest on.
+pub type Packing = inward | outward
+
+// `lengths` and `widths` have the sizes of the areas that will be filled, and end with the largest.
+pub fn Planner.new(carton: Carton, lengths: [Int], widths: [Int]) -> Planner {
+  xs = Axis(carton, lengths)
+  ys = Axis(carton, widths)
+  y_cuts = ys.points.map(width => ys.straight_cuts(width))
+  var planner = Planner { carton, xs, ys }
+  for i, length in xs.points {
+    x_cuts = xs.straight_cuts(length)
+    for j in 0..ys.points.size {
+      plan = planner.best_guillotine(i, j, x_cuts, y_cuts[j])
+      planner.counts.push(plan.count)
+      planner.divisions.push(plan.division)
+    }
+  }
+
+  planner
+}
+
+fn Planner.entry(self, i: Size, j: Size) -> Int { i * @ys.points.size + j }
+fn Planner.count(self, i: Size, j: Size) -> Int { @counts[@entry(i, j)] }
+
+// No layout beats the one that wastes less than a carton's area.
+fn Planner.most_by_area(self, i: Size, j: Size) -> Int {
+  @xs.points[i] * @ys.points[j] / @carton.base_area()
+}
+
+fn Planner.best_block(self, length: Int, width: Int) -> Grid {
+  straight = Grid.within(length, width, @carton.length, @carton.width)
+  turned = Grid.within(length, width, @carton.width, @carton.length)
+  if turned.size() > straight.size() { turned } else { straight }
+}
+
+fn Planner.best_guillotine(
+  self,
+  i: Size,
+  j: Size,
+  x_cuts: [StraightCut],
+  y_cuts: [StraightCut],
+) -> Plan {
+  var best = Plan { count: @best_block(@xs.points[i], @ys.points[j]).size(), division: :block }
+  if best.count == @most_by_area(i, j) { return best }
+  for cut in x_cuts {
+    count = @count(cut.before, j) + @count(cut.after, j)
+    if count > best.count { best = Plan { count, division: :cut_x(cut.at) } }
+  }
+
+  for cut in y_cuts {
+    count = @count(i, cut.before) + @count(i, cut.after)
+    if count > best.count { best = Plan { count, division: :cut_y(cut.at) } }
+  }
+
+  best
+}
+
+// Returns the densest layers that were found for `area`, in each packing.
+pub fn Planner.layouts(self, area: Rect) -> List<Layer> {
+  Packing.all.map(packing => @lay_out(area, @division_of(area), packing))
+}
+
+fn Planner.division_of(self, area: Rect) -> Division {
+  @divisions[@entry(@xs.position(area.length), @ys.position(area.width))]
+}
+
+// Returns the pieces that `area` is divided into, of which a block has none.
+fn pieces(area: Rect, division: Division) -> List<Rect> {
+  match division {
+    :block => []
+    :cut_x(at) => [
+      Rect { ..area, length: at },
+      Rect { ..area, x: area.x + at, length: area.length - at },
+    ]
+    :cut_y(at) => [
+      Rect { ..area, width: at },
+      Rect { ..area, y: area.y + at, width: area.width - at },
+    ]
+  }
+}
+
+fn Planner.lay_out(self, area: Rect, first: Division, packing: Packing) -> Layer {
+  var layer = List<Rect>(), waiting: List<(Rect, Division)> = [(area, first)]
+  while waiting.pop() is some((piece, division)) {
+    for part in pieces(piece, division) { waiting.push((part, @division_of(part))) }
+    if division is :block {
+      block = @best_block(piece.length, piece.width)
+      x = packing.start(
+        piece.x,
+        piece.length,
+        block.columns * block.length,
+        area.x + area.length / 2,
+      )
+      y = packing.start(piece.y, piece.width, block.rows * block.width, area.y + area.width / 2)
+      layer.append(block.bases_at(x, y))
+    }
+  }
+
+  geometry.in_order(layer)
+}
+
+// Returns where a block of this `size` starts, in the `room` that begins at `first`.
+fn Packing.start(self, first: Int, room: Int, size: Int, middle: Int) -> Int {
+  last = first + room - size
+  match self {
+    :inward => (middle - size / 2).clamp(first, last)
+    :outward => if first + room / 2 <= middle { first } else { last }
+  }
+}
