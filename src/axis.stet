@@ -3,7 +3,7 @@
 import ./job { Carton }
 
 // With more points than this, only cuts at whole long sides from an edge are tried.
-const max_fine_points = 400
+pub const max_fine_points = 400
 
 // How many straight cuts are tried in one piece. Only a very long, narrow layer has more.
 const max_straight_cuts = 200
@@ -13,6 +13,17 @@ pub type Axis { pub readonly points: List<Int> }
 
 // A cut at `at`, with the positions in `points` of the sizes that it leaves on each side.
 pub data StraightCut { at: Int, before: Size, after: Size }
+
+// Two cuts across a span, with the positions in `points` of the five sizes that a pinwheel uses.
+pub data CutPair {
+  near: Int,
+  far: Int,
+  to_near: Size,
+  to_far: Size,
+  from_near: Size,
+  from_far: Size,
+  between: Size,
+}
 
 // `spans` has the sizes of the layers that will be planned, and ends with the largest.
 pub fn Axis.new(carton: Carton, spans: [Int]) -> Axis {
@@ -52,4 +63,44 @@ pub fn Axis.straight_cuts(self, span: Int) -> List<StraightCut> {
     at = @points[earlier + 1]
     StraightCut { at, before: earlier + 1, after: @position(span - at) }
   })
+}
+
+// Returns the pairs among at most `max_cuts` cuts. A cut is only worth trying if it takes all that
+// the piece beyond it can spare.
+pub fn Axis.cut_pairs(self, carton: Carton, span: Int, max_cuts: Size) -> List<CutPair> {
+  if max_cuts < 2 { return [] }
+  var cuts =
+    inner_cuts(@points[..=@position(span)].map(point => @points[@position(span - point)]), span)
+  if cuts.size > max_cuts {
+    cuts = evenly_chosen(inner_cuts(long_sides(carton, span), span), max_cuts)
+  }
+
+  var pairs = List<CutPair>()
+  for earlier, far in cuts {
+    for near in cuts[..earlier] {
+      pairs.push(CutPair {
+        near,
+        far,
+        to_near: @position(near),
+        to_far: @position(far),
+        from_near: @position(span - near),
+        from_far: @position(span - far),
+        between: @position(far - near),
+      })
+    }
+  }
+
+  pairs
+}
+
+fn inner_cuts(places: [Int], span: Int) -> List<Int> {
+  Set.of(places.filter(at => 0 < at < span)).keys().sorted()
+}
+
+// Returns at most `count` of the values, including the first and the last.
+pub fn evenly_chosen(values: [Int], count: Size) -> List<Int> {
+  require count >= 2
+
+  if values.size <= count { return copy values }
+  List.filled_by(count, at => values[at * (values.size - 1) / (count - 1)])
 }

@@ -7,6 +7,8 @@ pub data Rect { x: Int, y: Int, length: Int, width: Int }
 // The bases of one layer's cartons, in order of x.
 pub type Layer = List<Rect>
 
+pub fn Rect.moved(self, dx: Int, dy: Int) -> Rect { Rect { ..self, x: @x + dx, y: @y + dy } }
+
 pub fn deck(job: Job) -> Rect {
   Rect { x: 0, y: 0, length: job.pallet.length, width: job.pallet.width }
 }

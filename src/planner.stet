@@ -1,11 +1,20 @@
 // Finds dense ways to fill a rectangle with one layer of cartons. It works out the best way to fill
 // each smaller rectangle first, so that a cut is judged by looking up its pieces.
-import ./axis { Axis, StraightCut }
+import ./axis { Axis, CutPair, StraightCut }
 import ./geometry { Layer, Rect }
 import ./grid { Grid }
 import ./job { Carton }
 
-type Division = block | cut_x(Int) | cut_y(Int)
+// How many cuts along each side are tried for a pinwheel that fills a whole layer.
+const max_outer_cuts = 80
+
+// About how many pinwheels are tried inside the smaller rectangles, all told.
+const max_inner_pinwheels = 100_000_000
+
+// Four pieces circle a fifth in the center, whose edges these are.
+data Pinwheel { left: Int, right: Int, front: Int, back: Int }
+
+type Division = block | cut_x(Int) | cut_y(Int) | pinwheel(Pinwheel)
 
 data Plan { count: Int, division: Division }
 
@@ -27,17 +36,31 @@ pub fn Planner.new(carton: Carton, lengths: [Int], widths: [Int]) -> Planner {
   xs = Axis(carton, lengths)
   ys = Axis(carton, widths)
   y_cuts = ys.points.map(width => ys.straight_cuts(width))
+  max_cuts = max_inner_cuts(xs, ys)
+  y_pairs = ys.points.map(width => ys.cut_pairs(carton, width, max_cuts))
   var planner = Planner { carton, xs, ys }
   for i, length in xs.points {
     x_cuts = xs.straight_cuts(length)
+    x_pairs = xs.cut_pairs(carton, length, max_cuts)
     for j in 0..ys.points.size {
-      plan = planner.best_guillotine(i, j, x_cuts, y_cuts[j])
+      var plan = planner.best_guillotine(i, j, x_cuts, y_cuts[j])
+      most = planner.most_by_area(i, j)
+      if planner.pinwheel_above(plan.count, most, x_pairs, y_pairs[j]) is some(better) {
+        plan = better
+      }
+
       planner.counts.push(plan.count)
       planner.divisions.push(plan.division)
     }
   }
 
   planner
+}
+
+// With n cuts along each side, a rectangle has about n^4 / 4 pinwheels.
+fn max_inner_cuts(xs: Axis, ys: Axis) -> Size {
+  if max(xs.points.size, ys.points.size) > axis.max_fine_points { return 0 }
+  (4 * max_inner_pinwheels / (xs.points.size * ys.points.size)).isqrt().isqrt()
 }
 
 fn Planner.entry(self, i: Size, j: Size) -> Int { i * @ys.points.size + j }
@@ -76,9 +99,46 @@ fn Planner.best_guillotine(
   best
 }
 
-// Returns the densest layers that were found for `area`, in each packing.
+// Returns the best pinwheel that holds more than `least`. It stops looking if one holds `most`.
+fn Planner.pinwheel_above(
+  self,
+  least: Int,
+  most: Int,
+  x_pairs: [CutPair],
+  y_pairs: [CutPair],
+) -> Plan? {
+  var best: Plan? = none, best_count = least
+  for x in x_pairs {
+    if best_count >= most { break }
+    for y in y_pairs {
+      count = @count(x.to_far, y.to_near)
+        + @count(x.from_far, y.to_far)
+        + @count(x.from_near, y.from_far)
+        + @count(x.to_near, y.from_near)
+        + @count(x.between, y.between)
+      if count > best_count {
+        best_count = count
+        center = Pinwheel { left: x.near, right: x.far, front: y.near, back: y.far }
+        best = Plan { count, division: :pinwheel(center) }
+      }
+    }
+  }
+
+  best
+}
+
+// Returns the densest layers that were found for `area`, in each packing. The best pinwheel is
+// among them even if it's no denser, since it may stack better.
 pub fn Planner.layouts(self, area: Rect) -> List<Layer> {
-  Packing.all.map(packing => @lay_out(area, @division_of(area), packing))
+  var divisions: List<Division> = [@division_of(area)]
+  most = @most_by_area(@xs.position(area.length), @ys.position(area.width))
+  x_pairs = @xs.cut_pairs(@carton, area.length, max_outer_cuts)
+  y_pairs = @ys.cut_pairs(@carton, area.width, max_outer_cuts)
+  if @pinwheel_above(0, most, x_pairs, y_pairs) is some(plan) {
+    divisions.push_unique(plan.division)
+  }
+
+  divisions.flat_map(division => Packing.all.map(packing => @lay_out(area, division, packing)))
 }
 
 fn Planner.division_of(self, area: Rect) -> Division {
@@ -97,6 +157,13 @@ fn pieces(area: Rect, division: Division) -> List<Rect> {
       Rect { ..area, width: at },
       Rect { ..area, y: area.y + at, width: area.width - at },
     ]
+    :pinwheel(Pinwheel { left, right, front, back }) => [
+      Rect { x: 0, y: 0, length: right, width: front },
+      Rect { x: right, y: 0, length: area.length - right, width: back },
+      Rect { x: left, y: back, length: area.length - left, width: area.width - back },
+      Rect { x: 0, y: front, length: left, width: area.width - front },
+      Rect { x: left, y: front, length: right - left, width: back - front },
+    ].map(piece => piece.moved(area.x, area.y))
   }
 }
 

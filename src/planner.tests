@@ -52,3 +52,20 @@ test "small cartons, which get fewer cuts, still beat either plain grid" {
   // The grids hold 27 * 32 and 38 * 23.
   expect densest(one_layer(120_000, 100_000, 4301, 3103)) > 38 * 23
 }
+
+test "a pinwheel fits four where straight cuts fit three" {
+  expect densest(one_layer(5, 5, 3, 2)) == 4
+}
+
+// Each count is the most that the deck's area allows, so no layout holds more.
+test "reaches the best count on decks that are known to be hard" {
+  (deck_length, deck_width, length, width, count) = each(
+    (22, 16, 5, 3, 23),
+    (86, 82, 15, 11, 42),
+    (40, 25, 7, 3, 47),
+    (52, 33, 9, 4, 47),
+    (56, 52, 12, 5, 48),
+    (127, 85, 9, 8, 149),
+  )
+  expect densest(one_layer(deck_length, deck_width, length, width)) == count
+}
