@@ -32,6 +32,14 @@ pub fn Axis.new(carton: Carton, spans: [Int]) -> Axis {
   Axis { points: Set.of(points).keys().sorted() }
 }
 
+// Returns at most `count` sizes for a layer, from the deck's own up to `extra` more.
+pub fn useful_spans(carton: Carton, deck_side: Int, extra: Int, count: Size) -> List<Int> {
+  longest = deck_side + extra
+  ends =
+    sums_of_sides(carton, longest) else List.filled_by(count, at => longest - extra * at / count)
+  evenly_chosen([deck_side] + distinct_between(ends, deck_side, longest + 1), count)
+}
+
 // Returns none if there are too many.
 fn sums_of_sides(carton: Carton, span: Int) -> List<Int>? {
   var sums = Set<Int>()
@@ -69,10 +77,10 @@ pub fn Axis.straight_cuts(self, span: Int) -> List<StraightCut> {
 // the piece beyond it can spare.
 pub fn Axis.cut_pairs(self, carton: Carton, span: Int, max_cuts: Size) -> List<CutPair> {
   if max_cuts < 2 { return [] }
-  var cuts =
-    inner_cuts(@points[..=@position(span)].map(point => @points[@position(span - point)]), span)
+  places = @points[..=@position(span)].map(point => @points[@position(span - point)])
+  var cuts = distinct_between(places, 0, span)
   if cuts.size > max_cuts {
-    cuts = evenly_chosen(inner_cuts(long_sides(carton, span), span), max_cuts)
+    cuts = evenly_chosen(distinct_between(long_sides(carton, span), 0, span), max_cuts)
   }
 
   var pairs = List<CutPair>()
@@ -93,12 +101,12 @@ pub fn Axis.cut_pairs(self, carton: Carton, span: Int, max_cuts: Size) -> List<C
   pairs
 }
 
-fn inner_cuts(places: [Int], span: Int) -> List<Int> {
-  Set.of(places.filter(at => 0 < at < span)).keys().sorted()
+fn distinct_between(places: [Int], low: Int, high: Int) -> List<Int> {
+  Set.of(places.filter(at => low < at < high)).keys().sorted()
 }
 
 // Returns at most `count` of the values, including the first and the last.
-pub fn evenly_chosen(values: [Int], count: Size) -> List<Int> {
+fn evenly_chosen(values: [Int], count: Size) -> List<Int> {
   require count >= 2
 
   if values.size <= count { return copy values }

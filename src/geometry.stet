@@ -61,3 +61,14 @@ pub fn most_central(job: Job, layer: [Rect], count: Int) -> Layer {
 
   in_order(by_distance[..count])
 }
+
+pub fn most_overhang(job: Job, layer: [Rect]) -> Int {
+  var most = 0
+  for base in layer { most = max(most, overhang(job, base)) }
+  most
+}
+
+// Returns the cartons of `pattern` that have enough support on top of these layers.
+pub fn supported(job: Job, layers: [Layer], pattern: [Rect]) -> Layer {
+  pattern.filter(base => job.is_enough_support(support_on(job, layers, base)))
+}

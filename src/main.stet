@@ -2,15 +2,14 @@
 import cli
 import io
 import system
-import ./grid
-import ./inspection
 import ./options { Options }
 import ./report
+import ./search
 
 fn main() -> u8 {
   options = cli.read<Options>("palletize") catch e { return cli.report(e) }
   job = options.job()
-  load = inspection.inspect(job, grid.best_stack(job)) catch _ { panic("a plain grid is valid") }
+  load = search.best_load(job)
   if load.count() == 0 {
     return io.report(1, "palletize: no carton fits: {system.unquoted_line(report.why_empty(job))}")
   }

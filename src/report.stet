@@ -23,9 +23,7 @@ pub fn why_empty(job: Job) -> Str {
 fn overview(load: Load, facts: Summary) -> Text {
   job = load.job
   var overhang = 0
-  for layer in load.layers {
-    for base in layer { overhang = max(overhang, geometry.overhang(job, base)) }
-  }
+  for layer in load.layers { overhang = max(overhang, geometry.most_overhang(job, layer)) }
 
   var least_support: Thousandths = 100, greatest_load: Thousandths = 0
   for carton in facts.cartons {

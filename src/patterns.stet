@@ -1,0 +1,52 @@
+// The layers that stacks are made from. With overhang, a layer that's too wide for the deck to
+// support may still rest on another, so layers of several sizes are planned.
+import ./axis
+import ./geometry { Layer, Rect }
+import ./job { Job, whole_base }
+import ./planner { Planner }
+
+// The planner's time and memory grow faster than its layer, so a job that has room for more than
+// this in one layer gets no patterns, and keeps its plain grid.
+const max_planned_cartons = 20_000
+
+// Returns the patterns in order of how many of their cartons the deck supports, the most first.
+pub fn candidates(job: Job) -> List<Layer> {
+  extra = 2 * reach(job)
+  room = (job.pallet.length + extra) * (job.pallet.width + extra) / job.carton.base_area()
+  if room > max_planned_cartons { return [] }
+  sizes_per_side = if room <= 500 { 8 } else { 3 }
+  lengths = axis.useful_spans(job.carton, job.pallet.length, extra, sizes_per_side)
+  widths = axis.useful_spans(job.carton, job.pallet.width, extra, sizes_per_side)
+
+  planner = Planner(job.carton, lengths, widths)
+  var found = Set<Layer>()
+  for length in lengths {
+    for width in widths {
+      for layer in planner.layouts(Rect { x: 0, y: 0, length, width }) {
+        if not layer.is_empty() { found.add(centered(job, layer)) }
+      }
+    }
+  }
+
+  found.keys().sorted_by(layer => -geometry.supported(job, [], layer).size)
+}
+
+// Returns how far past each edge it's worth planning, which is as far as a carton on the deck can
+// stick out, and then one on top of that.
+fn reach(job: Job) -> Int {
+  min(job.overhang, 2 * job.carton.long_side() * (whole_base - job.min_support) / whole_base)
+}
+
+fn centered(job: Job, layer: [Rect]) -> Layer {
+  var left = layer[0].x, right = left, front = layer[0].y, back = front
+  for base in layer {
+    left = min(left, base.x)
+    right = max(right, base.x + base.length)
+    front = min(front, base.y)
+    back = max(back, base.y + base.width)
+  }
+
+  dx = (job.pallet.length - left - right).floor_div(2)
+  dy = (job.pallet.width - front - back).floor_div(2)
+  layer.map(base => base.moved(dx, dy))
+}

@@ -1,0 +1,43 @@
+import ./job { Carton, Pallet }
+import ./model
+import ./samples { SmallJob }
+
+// In mm and kg, on a deck of 1200 by 1000 with room for four layers.
+fn job_for(length: job.Length, width: job.Length) -> Job {
+  Job {
+    carton: Carton { length, width, height: 250, weight: 10, crush_limit: 100 },
+    pallet: Pallet { length: 1200, width: 1000, height_limit: 1000, weight_limit: 5000 },
+    overhang: 0,
+    min_support: 75_000,
+  }
+}
+
+test "the load is valid, and holds no fewer than any valid plain grid" (small: SmallJob) {
+  set_time_limit(120s)
+  job = small.job()
+  load = best_load(job)
+  expect model.is_valid(job, load.layers)
+  expect load.count() >= model.best_grid_count(job)
+}
+
+test "a denser pattern replaces the plain grid" {
+  job = job_for(400, 300)
+  expect grid.best_count(job) == 36
+  expect best_load(job).count() == 40
+}
+
+test "a pattern uses the overhang" {
+  job = job_for(410, 310)
+  expect best_load(job).count() == 32
+  expect best_load(Job { ..job, overhang: 20 }).count() == 40
+}
+
+test "a denser pattern is refused if its corners lack support" {
+  expect best_load(Job { ..job_for(410, 310), overhang: 20, min_support: 99_000 }).count() == 32
+}
+
+test "the overhang isn't used when it gains nothing" {
+  var job = Job { ..job_for(410, 310), overhang: 20 }
+  job.pallet.weight_limit = 80
+  expect best_load(job).layers.map(layer => geometry.most_overhang(job, layer)) == [0]
+}
