@@ -50,3 +50,19 @@ fn centered(job: Job, layer: [Rect]) -> Layer {
   dy = (job.pallet.width - front - back).floor_div(2)
   layer.map(base => base.moved(dx, dy))
 }
+
+// Returns the pattern's different mirror images, in the deck's two center lines and in both.
+pub fn mirror_images(job: Job, pattern: Layer) -> List<Layer> {
+  var images = List<Layer>()
+  for (flips_x, flips_y) in [(true, true), (true, false), (false, true)] {
+    image = geometry.in_order(pattern.map(base => Rect {
+      ..base,
+      x: if flips_x { job.pallet.length - base.x - base.length } else { base.x },
+      y: if flips_y { job.pallet.width - base.y - base.width } else { base.y },
+    }))
+
+    if image != pattern { images.push_unique(image) }
+  }
+
+  images
+}

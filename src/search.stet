@@ -4,6 +4,7 @@ import ./geometry { Layer }
 import ./grid
 import ./inspection { Load, carton_count }
 import ./job { Job }
+import ./merit { Merit }
 import ./patterns
 import ./stacking
 
@@ -11,25 +12,55 @@ import ./stacking
 // instead of time gives the same answer on every machine.
 const effort_per_stage = 20_000_000
 
+// How many of the densest patterns are tried as the bottom layer of a mixed stack.
+const mixed_bottoms = 16
+
 type Search { job: Job, best: Load, best_merit: Merit, effort_left: Int = 0 }
-
-// Loads are compared by these in turn, and more is better.
-data Merit { count: Int, lowness: Int, tidiness: Int }
-
-Merit is Ordered
-
-fn merit(job: Job, layers: [Layer]) -> Merit {
-  var overhang = 0
-  for layer in layers { overhang = max(overhang, geometry.most_overhang(job, layer)) }
-  Merit { count: carton_count(layers), lowness: -layers.size, tidiness: -overhang }
-}
 
 pub fn best_load(job: Job) -> Load {
   plain = inspection.inspect(job, grid.best_stack(job)) catch _ { panic("a plain grid is valid") }
-  var search = Search { job, best_merit: merit(job, plain.layers), best: plain }
+  var search = Search { job, best_merit: Merit.of(job, plain.layers), best: plain }
   candidates = patterns.candidates(job)
   search.try_each(candidates, pattern => stacking.columns(job, pattern))
+  search.try_mirrored(candidates)
+  search.try_mixed(candidates)
   search.best
+}
+
+fn Search.try_mirrored(edit self, candidates: [Layer]) {
+  job = @job
+  var pairs = List<(Size, Layer)>()
+  for at, pattern in candidates {
+    for image in patterns.mirror_images(job, pattern) { pairs.push((at, image)) }
+  }
+
+  @try_each(pairs, ((at, image)) => stacking.alternating(job, candidates[at], image))
+}
+
+fn Search.try_mixed(edit self, candidates: [Layer]) {
+  job = @job
+  bottoms = candidates.first_items(mixed_bottoms)
+  uppers = upper_patterns(job, candidates)
+  @try_each(bottoms, bottom => stacking.widening(job, bottom, uppers))
+  var pairs = List<(Size, Size)>()
+  for bottom in 0..bottoms.size {
+    for upper in 0..uppers.size { pairs.push((bottom, upper)) }
+  }
+
+  @try_each(pairs, ((bottom, upper)) => stacking.alternating(job, bottoms[bottom], uppers[upper]))
+}
+
+// Returns the candidates and their mirror images, as many as each bottom layer has the effort for.
+fn upper_patterns(job: Job, candidates: [Layer]) -> List<Layer> {
+  var uppers = Set<Layer>(), effort = 0
+  for pattern in candidates {
+    if effort > effort_per_stage / mixed_bottoms { break }
+    images = [pattern] + patterns.mirror_images(job, pattern)
+    effort += effort_to_inspect(images)
+    uppers.extend(images)
+  }
+
+  uppers.keys()
 }
 
 // Runs one stage, which offers a stack for each of `choices` until its effort is spent.
@@ -41,12 +72,19 @@ fn Search.try_each<T>(edit self, choices: [T], build: fn(T) -> List<Layer>) {
   }
 }
 
-fn Search.offer(edit self, take layers: List<Layer>) {
+// Keeps the stack if it's the best so far and is safe. If it's rejected, it may pass with fewer
+// layers.
+fn Search.offer(edit self, layers: [Layer]) {
   @effort_left -= effort_to_inspect(layers)
-  offered = merit(@job, layers)
-  if offered <= @best_merit { return }
-  @best = inspection.inspect(@job, layers) catch _ { return }
-  @best_merit = offered
+  for height in reverse 1..=layers.size {
+    if carton_count(layers[..height]) < @best.count() { return }
+    @effort_left -= effort_to_inspect(layers[..height])
+    merit = Merit.of(@job, layers[..height])
+    if merit <= @best_merit { return }
+    @best = inspection.inspect(@job, copy layers[..height]) catch _ { continue }
+    @best_merit = merit
+    return
+  }
 }
 
 fn effort_to_inspect(layers: [Layer]) -> Int {

@@ -41,3 +41,33 @@ test "the overhang isn't used when it gains nothing" {
   job.pallet.weight_limit = 80
   expect best_load(job).layers.map(layer => geometry.most_overhang(job, layer)) == [0]
 }
+
+test "layers interlock when that costs no carton, even at exactly the crush limit" {
+  var job = job_for(400, 300)
+  job.carton.crush_limit = 30
+  load = best_load(job)
+  expect load.count() == 40
+  expect patterns.mirror_images(job, load.layers[0]).has(load.layers[1])
+}
+
+// Two cartons run along the deck and one across it, which leaves a gap that a mirror image covers.
+test "layers stay in columns when interlocking would leave a carton short of support" {
+  var job = job_for(600, 400)
+  job.pallet.length = 1000
+  job.pallet.width = 800
+  expect best_load(job).layers[0] != best_load(job).layers[1]
+  job.min_support = 100_000
+  load = best_load(job)
+  expect load.count() == 12
+  expect load.layers.all(layer => layer == load.layers[0])
+}
+
+// A square of four has half of each carton on a row of two, but only 42% of each on the deck.
+test "an upper layer may be wider than the deck can support" {
+  var job = Job { ..job_for(300, 300), overhang: 200, min_support: 50_000 }
+  job.pallet.length = 500
+  job.pallet.width = 300
+  job.pallet.height_limit = 500
+  expect grid.best_count(job) == 4
+  expect best_load(job).layers.map(layer => layer.size) == [2, 4]
+}

@@ -22,3 +22,27 @@ pub fn columns(job: Job, pattern: Layer) -> List<Layer> {
   bottom = geometry.supported(job, [], pattern)
   pile(job, _ => bottom)
 }
+
+// Takes turns between two patterns, leaving out the cartons that would lack support.
+pub fn alternating(job: Job, first: Layer, second: Layer) -> List<Layer> {
+  pile(
+    job,
+    below => geometry.supported(job, below, if below.size % 2 == 0 { first } else { second }),
+  )
+}
+
+// Makes each layer from whichever of `uppers` rests the most cartons on the one below. Once none is
+// denser, the stack goes on in columns.
+pub fn widening(job: Job, bottom: Layer, uppers: [Layer]) -> List<Layer> {
+  pile(job, below => {
+    var best: Layer = below.last() else return geometry.supported(job, [], bottom)
+    if below.size >= 2 and below[below.size - 2].size == best.size { return best }
+    for pattern in uppers {
+      if pattern.size <= best.size { continue }
+      layer = geometry.supported(job, below, pattern)
+      if layer.size > best.size { best = layer }
+    }
+
+    best
+  })
+}
