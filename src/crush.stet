@@ -33,7 +33,7 @@ fn pass_down(job: Job, upper: [Rect], carried: [Int], lower: [Rect]) -> List<Int
   })
 }
 
-fn share(load: Int, contact: Int, support: Int) -> Int {
+pub fn share(load: Int, contact: Int, support: Int) -> Int {
   Int((i128(load) * contact + support - 1) / support)
 }
 

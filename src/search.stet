@@ -7,6 +7,7 @@ import ./job { Job }
 import ./merit { Merit }
 import ./patterns
 import ./stacking
+import ./topping
 
 // Each stage of the search stops after about this many looks at a pair of cartons. Counting work
 // instead of time gives the same answer on every machine.
@@ -14,6 +15,9 @@ const effort_per_stage = 20_000_000
 
 // How many of the densest patterns are tried as the bottom layer of a mixed stack.
 const mixed_bottoms = 16
+
+// How many of them are stacked in columns to be given a different top layer.
+const topped_bottoms = 8
 
 type Search { job: Job, best: Load, best_merit: Merit, effort_left: Int = 0 }
 
@@ -23,7 +27,9 @@ pub fn best_load(job: Job) -> Load {
   candidates = patterns.candidates(job)
   search.try_each(candidates, pattern => stacking.columns(job, pattern))
   search.try_mirrored(candidates)
-  search.try_mixed(candidates)
+  uppers = upper_patterns(job, candidates)
+  search.try_mixed(candidates.first_items(mixed_bottoms), uppers)
+  search.try_toppings(candidates.first_items(topped_bottoms), uppers)
   search.best
 }
 
@@ -37,10 +43,8 @@ fn Search.try_mirrored(edit self, candidates: [Layer]) {
   @try_each(pairs, ((at, image)) => stacking.alternating(job, candidates[at], image))
 }
 
-fn Search.try_mixed(edit self, candidates: [Layer]) {
+fn Search.try_mixed(edit self, bottoms: [Layer], uppers: [Layer]) {
   job = @job
-  bottoms = candidates.first_items(mixed_bottoms)
-  uppers = upper_patterns(job, candidates)
   @try_each(bottoms, bottom => stacking.widening(job, bottom, uppers))
   var pairs = List<(Size, Size)>()
   for bottom in 0..bottoms.size {
@@ -48,6 +52,39 @@ fn Search.try_mixed(edit self, candidates: [Layer]) {
   }
 
   @try_each(pairs, ((bottom, upper)) => stacking.alternating(job, bottoms[bottom], uppers[upper]))
+}
+
+// Puts a different layer on the best stack and on columns, both above the top one and in its place.
+fn Search.try_toppings(edit self, bottoms: [Layer], uppers: [Layer]) {
+  @effort_left = effort_per_stage
+  @top_off(copy @best.layers, uppers)
+  for bottom in bottoms {
+    if @effort_left <= 0 { break }
+    columns = stacking.columns(@job, bottom)
+    @top_off(columns, uppers)
+    @top_off(columns.first_items(max(columns.size - 1, 0)), uppers)
+  }
+
+  // A partial layer may have the strength for a smaller one, and so on.
+  loop {
+    count = @best.count()
+    @effort_left = effort_per_stage
+    @top_off(copy @best.layers, uppers)
+    if @best.count() == count { break }
+  }
+}
+
+fn Search.top_off(edit self, body: [Layer], uppers: [Layer]) {
+  top = body.last() else return
+  if body.size == @job.layers_by_height() or @best.count() == @job.cartons_by_weight() { return }
+  load = inspection.inspect(@job, copy body) catch _ { return }
+  for pattern in topping.straddling(@job, top) + uppers {
+    if @effort_left <= 0 { break }
+    if load.count() + pattern.size <= @best.count() { continue }
+    @effort_left -= load.count() + effort_to_inspect([pattern])
+    layer = topping.partial_layer(load, pattern, edit @effort_left)
+    if load.count() + layer.size > @best.count() { @offer(body + [layer]) }
+  }
 }
 
 // Returns the candidates and their mirror images, as many as each bottom layer has the effort for.

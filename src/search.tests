@@ -71,3 +71,24 @@ test "an upper layer may be wider than the deck can support" {
   expect grid.best_count(job) == 4
   expect best_load(job).layers.map(layer => layer.size) == [2, 4]
 }
+
+// Six columns of two can each take half a carton more.
+test "cartons straddle columns that have strength to spare" {
+  var job = job_for(400, 500)
+  job.carton.crush_limit = 15
+  expect grid.best_count(job) == 12
+  expect best_load(job).layers.map(layer => layer.size) == [6, 6, 3]
+}
+
+test "a denser stack is rejected if it crushes a carton" {
+  var job = job_for(400, 500)
+  job.carton.crush_limit = 12
+  expect best_load(job).count() == 12
+}
+
+test "a partial top layer stops at the weight limit" {
+  var job = job_for(400, 500)
+  job.carton.crush_limit = 15
+  job.pallet.weight_limit = 139
+  expect best_load(job).count() == 13
+}
