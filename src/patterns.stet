@@ -14,7 +14,7 @@ pub fn candidates(job: Job) -> List<Layer> {
   extra = 2 * reach(job)
   room = (job.pallet.length + extra) * (job.pallet.width + extra) / job.carton.base_area()
   if room > max_planned_cartons { return [] }
-  sizes_per_side = if room <= 500 { 8 } else { 3 }
+  sizes_per_side = if room <= 500 { 8 } else if room <= 5000 { 5 } else { 3 }
   lengths = axis.useful_spans(job.carton, job.pallet.length, extra, sizes_per_side)
   widths = axis.useful_spans(job.carton, job.pallet.width, extra, sizes_per_side)
 

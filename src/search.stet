@@ -11,7 +11,7 @@ import ./topping
 
 // Each stage of the search stops after about this many looks at a pair of cartons. Counting work
 // instead of time gives the same answer on every machine.
-const effort_per_stage = 20_000_000
+const effort_per_stage = 40_000_000
 
 // How many of the densest patterns are tried as the bottom layer of a mixed stack.
 const mixed_bottoms = 16
@@ -81,7 +81,7 @@ fn Search.top_off(edit self, body: [Layer], uppers: [Layer]) {
   for pattern in topping.straddling(@job, top) + uppers {
     if @effort_left <= 0 { break }
     if load.count() + pattern.size <= @best.count() { continue }
-    @effort_left -= load.count() + effort_to_inspect([pattern])
+    @effort_left -= load.count() + effort_to_inspect(@job, [pattern])
     layer = topping.partial_layer(load, pattern, edit @effort_left)
     if load.count() + layer.size > @best.count() { @offer(body + [layer]) }
   }
@@ -93,7 +93,7 @@ fn upper_patterns(job: Job, candidates: [Layer]) -> List<Layer> {
   for pattern in candidates {
     if effort > effort_per_stage / mixed_bottoms { break }
     images = [pattern] + patterns.mirror_images(job, pattern)
-    effort += effort_to_inspect(images)
+    effort += effort_to_inspect(job, images)
     uppers.extend(images)
   }
 
@@ -112,10 +112,10 @@ fn Search.try_each<T>(edit self, choices: [T], build: fn(T) -> List<Layer>) {
 // Keeps the stack if it's the best so far and is safe. If it's rejected, it may pass with fewer
 // layers.
 fn Search.offer(edit self, layers: [Layer]) {
-  @effort_left -= effort_to_inspect(layers)
+  @effort_left -= effort_to_inspect(@job, layers)
   for height in reverse 1..=layers.size {
     if carton_count(layers[..height]) < @best.count() { return }
-    @effort_left -= effort_to_inspect(layers[..height])
+    @effort_left -= effort_to_inspect(@job, layers[..height])
     merit = Merit.of(@job, layers[..height])
     if merit <= @best_merit { return }
     @best = inspection.inspect(@job, copy layers[..height]) catch _ { continue }
@@ -124,6 +124,10 @@ fn Search.offer(edit self, layers: [Layer]) {
   }
 }
 
-fn effort_to_inspect(layers: [Layer]) -> Int {
-  layers.sum(layer => layer.size * (layer.size.isqrt() + 4))
+// Each carton is compared with those in a strip of its layer that's two long sides across.
+fn effort_to_inspect(job: Job, layers: [Layer]) -> Int {
+  layers.sum(layer => {
+    in_strip = min(layer.size, layer.size * 2 * job.carton.long_side() / job.pallet.length)
+    layer.size * (in_strip + 4)
+  })
 }
