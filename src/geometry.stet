@@ -62,9 +62,12 @@ pub fn most_central(job: Job, layer: [Rect], count: Int) -> Layer {
   in_order(by_distance[..count])
 }
 
-pub fn most_overhang(job: Job, layer: [Rect]) -> Int {
+pub fn most_overhang(job: Job, layers: [Layer]) -> Int {
   var most = 0
-  for base in layer { most = max(most, overhang(job, base)) }
+  for layer in layers {
+    for base in layer { most = max(most, overhang(job, base)) }
+  }
+
   most
 }
 

@@ -84,7 +84,7 @@ pub fn best_count(job: Job) -> Int {
 fn Grid.shrunk_to(self, count: Int) -> Grid {
   require count > 0
 
-  side = count.isqrt() + 1
+  side = (count - 1).isqrt() + 1
   columns = min(@columns, max(side, count.ceil_div(@rows)))
   Grid { ..self, columns, rows: min(@rows, count.ceil_div(columns)) }
 }

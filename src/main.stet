@@ -1,10 +1,12 @@
 // Reads a job from the command line, and prints the best load that's found for it.
 import cli
 import io
+import json
 import system
 import ./options { Options }
 import ./report
 import ./search
+import ./summary
 
 fn main() -> u8 {
   options = cli.read<Options>("palletize") catch e { return cli.report(e) }
@@ -14,7 +16,13 @@ fn main() -> u8 {
     return io.report(1, "palletize: no carton fits: {system.unquoted_line(report.why_empty(job))}")
   }
 
-  io.with_stdout(add => add(report.text(load))) catch e {
+  output = if options.json {
+    json.encode(summary.summarize(load)) + "\n"
+  } else {
+    report.text(load)
+  }
+
+  io.with_stdout(add => add(output)) catch e {
     return io.report(3, "palletize: the output is incomplete: {e}")
   }
 

@@ -1,5 +1,9 @@
 // These tests run the real main on a simulated machine.
 import server/scenarios { CommandResult, run_command, start_command }
+import ./geometry { Rect }
+import ./job { number }
+import ./model
+import ./samples { SmallJob }
 
 fn with_tool(scene: fn()) { scenarios.run(main, autostart: false, scene) }
 
@@ -19,6 +23,18 @@ test "reports the load and every carton's position" with scenarios {
         Least support  100% (required 75%)
         Greatest load  7.5 (crush limit 8)
 
+        Layers 1-2: 2 cartons
+        ┌───────────────────────┬───────────────────────┐
+        │                       │                       │
+        │                       │                       │
+        │                       │                       │
+        │                       │                       │
+        │                       │                       │
+        │                       │                       │
+        │                       │                       │
+        │                       │                       │
+        └───────────────────────┴───────────────────────┘
+
         carton  layer    x  y      z  size x  size y  support %  load
              1      1    0  0    144     400     300        100   7.5
              2      1  400  0    144     400     300        100   7.5
@@ -27,6 +43,67 @@ test "reports the load and every carton's position" with scenarios {
 
         """,
     }
+  })
+}
+
+test "prints JSON" with scenarios {
+  carton = `"y":0.000,"z":0.000,"size_x":400.000,"size_y":300.000,"support_percent":100.000`
+  with_tool(() => {
+    expect run_command("{two_columns} --max-weight 8 --json").stdout
+      == `{"count":1,"plain_grid_count":1,"layer_counts":[1],"height":250.500,"weight":7.500,`
+        + `"cartons":[{"layer":1,"x":200.000,`
+        + carton
+        + `,"load":0.000}]}`
+        + "\n"
+  })
+}
+
+fn arguments(small: SmallJob) -> Text {
+  job = small.job()
+  carton = job.carton
+  pallet = job.pallet
+  [
+    "--carton {number(carton.length)}x{number(carton.width)}x{number(carton.height)}",
+    "--weight {number(carton.weight)} --crush {number(carton.crush_limit)}",
+    "--pallet {number(pallet.length)}x{number(pallet.width)}",
+    "--max-height {number(pallet.height_limit)} --deck-height {number(pallet.deck_height)}",
+    "--max-weight {number(pallet.weight_limit)} --pallet-weight {number(pallet.weight)}",
+    "--overhang {number(job.overhang)} --support {number(job.min_support)}",
+  ].join(" ")
+}
+
+test "the printed positions pass the model's rules" (small: SmallJob) with scenarios {
+  set_time_limit(120s)
+  job = small.job()
+  with_tool(() => {
+    ran = run_command("{arguments(small)} --json")
+    grid_count = model.best_grid_count(job)
+    expect ran.exit_code == if grid_count == 0 { 1 } else { 0 }
+    if grid_count == 0 { return }
+
+    printed = json.decode<summary.Summary>(ran.stdout) catch e { panic("{e}") }
+    var layers = List.filled(printed.layer_counts.size, List<Rect>())
+    for carton in printed.cartons {
+      expect carton.z.units == job.pallet.deck_height + (carton.layer - 1) * job.carton.height
+      layers[carton.layer - 1].push(Rect {
+        x: carton.x.units,
+        y: carton.y.units,
+        length: carton.size_x.units,
+        width: carton.size_y.units,
+      })
+    }
+
+    expect model.is_valid(job, layers)
+    expect printed.count == printed.cartons.size and printed.count >= grid_count
+    expect printed.plain_grid_count == grid_count
+  })
+}
+
+test "cartons that are too small to draw are still listed" with scenarios {
+  with_tool(() => {
+    ran = run_command("{two_columns} --carton 20x20x900")
+    expect ran.stdout.contains("Layer 1: 13 cartons, too small to draw\n")
+    expect ran.stdout.lines().count(line => line.contains("  20      20  ")) == 13
   })
 }
 

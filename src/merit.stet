@@ -15,19 +15,17 @@ pub data Merit {
 pub Merit is Ordered
 
 pub fn Merit.of(job: Job, layers: [Layer]) -> Merit {
-  var overhang = 0, fullness = 0, interlock = 0
-  for level, layer in layers {
-    overhang = max(overhang, geometry.most_overhang(job, layer))
-    if level == 0 { continue }
+  var fullness = 0, interlock = 0
+  for level in 1..layers.size {
     below = layers[level - 1]
     fullness += below.size
-    interlock += layer.count(base => supporter_count(job, below, base) >= 2)
+    interlock += layers[level].count(base => supporter_count(job, below, base) >= 2)
   }
 
   Merit {
     count: carton_count(layers),
     lowness: -layers.size,
-    tidiness: -overhang,
+    tidiness: -geometry.most_overhang(job, layers),
     fullness,
     interlock,
   }

@@ -57,6 +57,7 @@ pub data Options {
   pallet_weight: Mass = 0,    // the weight of the empty pallet
   overhang: Distance = 0,     // how far a carton may stick out past each edge
   support: Percent = 75,      // the share of each carton's base that has to be supported
+  json: Bool,                 // print JSON in place of the report
 }
 
 pub Options is cli.Cli {

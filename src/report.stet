@@ -1,12 +1,13 @@
 // The report for people to read.
-import ./geometry
+import ./drawing { Frame }
+import ./geometry { Layer }
 import ./inspection { Load }
 import ./job { Job, Thousandths, number }
 import ./summary { Placement, Summary, summarize }
 
 pub fn text(load: Load) -> Text {
   facts = summarize(load)
-  overview(load, facts) + "\n" + position_table(facts.cartons)
+  overview(load, facts) + "\n" + drawings(load) + position_table(facts.cartons)
 }
 
 // Says why the search found no place for even one carton.
@@ -22,9 +23,7 @@ pub fn why_empty(job: Job) -> Str {
 
 fn overview(load: Load, facts: Summary) -> Text {
   job = load.job
-  var overhang = 0
-  for layer in load.layers { overhang = max(overhang, geometry.most_overhang(job, layer)) }
-
+  overhang = geometry.most_overhang(job, load.layers)
   var least_support: Thousandths = 100, greatest_load: Thousandths = 0
   for carton in facts.cartons {
     least_support = min(least_support, carton.support_percent)
@@ -44,6 +43,38 @@ fn overview(load: Load, facts: Summary) -> Text {
 
     """
 }
+
+// Describes each different layer once.
+fn drawings(load: Load) -> Text {
+  var places = Map<Layer, List<Int>>()
+  for level, layer in load.layers { places.get_or_insert(layer, []).push(level + 1) }
+
+  frame = Frame.around(load.job, load.layers)
+  var lines = ""
+  for layer, numbers in places {
+    label = if numbers.size == 1 { "Layer" } else { "Layers" }
+    lines.add("{label} {ranges(numbers)}: {layer.size.with_noun("carton", "cartons")}")
+    lines.add(
+      if frame is some(view) { "\n{view.draw(layer)}\n" } else { ", too small to draw\n\n" }
+    )
+  }
+
+  lines
+}
+
+// Lists rising numbers, with a dash for each run.
+fn ranges(numbers: [Int]) -> Text {
+  var runs = List<Text>(), first = 0
+  for at, last in numbers {
+    if numbers.get(at + 1) == last + 1 { continue }
+    runs.push(if at == first { "{last}" } else { "{numbers[first]}-{last}" })
+    first = at + 1
+  }
+
+  runs.join(", ")
+}
+
+expect ranges([1, 2, 3, 5, 7, 8]) == "1-3, 5, 7-8"
 
 const headings: List<Text> = [
   "carton", "layer", "x", "y", "z", "size x", "size y", "support %", "load",

@@ -39,7 +39,8 @@ test "a denser pattern is refused if its corners lack support" {
 test "the overhang isn't used when it gains nothing" {
   var job = Job { ..job_for(410, 310), overhang: 20 }
   job.pallet.weight_limit = 80
-  expect best_load(job).layers.map(layer => geometry.most_overhang(job, layer)) == [0]
+  expect best_load(job).layers.size == 1
+  expect geometry.most_overhang(job, best_load(job).layers) == 0
 }
 
 test "layers interlock when that costs no carton, even at exactly the crush limit" {

@@ -1,4 +1,5 @@
 // The facts about a load that are reported, in the user's units.
+import json { Json }
 import ./crush
 import ./geometry
 import ./grid
@@ -25,6 +26,8 @@ pub data Summary {
   weight: Thousandths,
   cartons: List<Placement>,
 }
+
+pub Summary is Json
 
 pub fn summarize(load: Load) -> Summary {
   job = load.job
