@@ -1,6 +1,7 @@
 // Rectangles as seen from above. The origin is a corner of the deck, x runs along the pallet's
 // length and y along its width.
 import ./job { Job }
+import ./rules
 
 pub data Rect { x: Int, y: Int, length: Int, width: Int }
 
@@ -14,6 +15,8 @@ pub fn deck(job: Job) -> Rect {
 }
 
 pub fn contact_area(a: Rect, b: Rect) -> Int {
+  claim result == rules.shared_area(a, b)
+
   width = min(a.y + a.width, b.y + b.width) - max(a.y, b.y)
   if width <= 0 { return 0 }
   length = min(a.x + a.length, b.x + b.length) - max(a.x, b.x)
@@ -27,9 +30,23 @@ pub fn overhang(job: Job, base: Rect) -> Int {
   max(max(along_x, along_y), 0)
 }
 
+// What `nearby` needs of a layer, in order to miss nothing.
+pub spec fn is_searchable(job: Job, layer: [Rect]) -> Bool {
+  (every base in layer { rules.is_carton(job, base) }) and every i in 0..layer.size {
+    every j in i..layer.size { layer[i].x <= layer[j].x }
+  }
+}
+
 // Returns the range of positions in `layer` whose cartons are near enough along x to touch `base`.
 // Looking at only these keeps a layer of thousands of cartons quick.
 pub fn nearby(job: Job, layer: [Rect], base: Rect) -> (Size, Size) {
+  claim result.0 <= result.1 <= layer.size
+  claim if is_searchable(job, layer) {
+    every at in 0..layer.size {
+      result.0 <= at < result.1 or rules.shared_area(base, layer[at]) == 0
+    }
+  }
+
   first = layer.partition_point(other => other.x + job.carton.long_side() <= base.x)
   var end = first
   while end < layer.size and layer[end].x < base.x + base.length { end += 1 }
@@ -38,6 +55,8 @@ pub fn nearby(job: Job, layer: [Rect], base: Rect) -> (Size, Size) {
 
 // Returns how much of `base` lies on the cartons of `layer`.
 pub fn area_on(job: Job, layer: [Rect], base: Rect) -> Int {
+  claim if is_searchable(job, layer) { result == rules.area_resting_on(layer, base) }
+
   (first, end) = nearby(job, layer, base)
   layer[first..end].sum(other => contact_area(base, other))
 }

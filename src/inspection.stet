@@ -3,6 +3,7 @@
 import ./crush
 import ./geometry { Layer, Rect }
 import ./job { Job }
+import ./rules
 
 pub type Fault =
   | too_tall
@@ -19,15 +20,22 @@ pub type Load {
   pub readonly layers: List<Layer>,       // from the bottom up
   pub readonly carried: List<List<Int>>,  // the load on each carton, as `crush.loads` gives it
 }
+  claim rules.is_within_limits(@job, @layers)
+  claim every level in 0..@layers.size { rules.is_sound_layer(@job, @layers, level) }
 
 pub fn carton_count(layers: [Layer]) -> Int { layers.sum(layer => layer.size) }
 
 pub fn Load.count(self) -> Int { carton_count(@layers) }
 
 pub fn inspect(job: Job, take layers: List<Layer>) -> Load {
+  claim if succeeds { result.job == job and result.layers == old layers }
+
   if layers.size > job.layers_by_height() { fail Fault.too_tall }
   if carton_count(layers) > job.cartons_by_weight() { fail Fault.too_heavy }
   for level, layer in layers {
+    invariant every done in 0..level { geometry.is_searchable(job, layers[done]) }
+    invariant every done in 0..level { rules.is_sound_layer(job, layers, done) }
+
     check_placement(job, layer)
     check_no_overlap(layer)
     check_support(job, layers[..level], layer)
@@ -39,6 +47,11 @@ pub fn inspect(job: Job, take layers: List<Layer>) -> Load {
 }
 
 fn check_placement(job: Job, layer: [Rect]) {
+  claim if succeeds { geometry.is_searchable(job, layer) }
+  claim if succeeds {
+    every base in layer { rules.is_within_overhang(job, base) }
+  }
+
   carton = job.carton
   for at, base in layer {
     is_straight = base.length == carton.length and base.width == carton.width
@@ -50,6 +63,12 @@ fn check_placement(job: Job, layer: [Rect]) {
 }
 
 fn check_no_overlap(layer: [Rect]) {
+  proved require every i in 0..layer.size {
+    every j in i..layer.size { layer[i].x <= layer[j].x }
+  }
+
+  claim if succeeds { rules.has_no_overlap(layer) }
+
   for at, base in layer {
     for later in at + 1..layer.size {
       other = layer[later]
@@ -60,6 +79,11 @@ fn check_no_overlap(layer: [Rect]) {
 }
 
 fn check_support(job: Job, below: [Layer], layer: [Rect]) {
+  proved require below.size == 0 or geometry.is_searchable(job, below[below.size - 1])
+  claim if succeeds {
+    every base in layer { rules.is_supported(job, below, below.size, base) }
+  }
+
   for base in layer {
     if not job.is_enough_support(geometry.support_on(job, below, base)) { fail Fault.unsupported }
   }

@@ -1,0 +1,67 @@
+// The spec's rules, as claims use them. None of this runs, and it calls none of the code that it
+// judges.
+import ./geometry { Layer, Rect }
+import ./job { Job }
+
+pub spec fn shared_area(a: Rect, b: Rect) -> Int {
+  claim result >= 0
+
+  max(0, min(a.x + a.length, b.x + b.length) - max(a.x, b.x))
+    * max(0, min(a.y + a.width, b.y + b.width) - max(a.y, b.y))
+}
+
+pub spec fn is_carton(job: Job, base: Rect) -> Bool {
+  (base.length == job.carton.length and base.width == job.carton.width)
+    or (base.length == job.carton.width and base.width == job.carton.length)
+}
+
+pub spec fn is_within_overhang(job: Job, base: Rect) -> Bool {
+  -job.overhang <= base.x
+    and base.x + base.length <= job.pallet.length + job.overhang
+    and -job.overhang <= base.y
+    and base.y + base.width <= job.pallet.width + job.overhang
+}
+
+pub spec fn has_no_overlap(layer: [Rect]) -> Bool {
+  every i in 0..layer.size {
+    every j in i + 1..layer.size { shared_area(layer[i], layer[j]) == 0 }
+  }
+}
+
+pub spec fn area_resting_on(layer: [Rect], base: Rect) -> Int {
+  layer.sum(other => shared_area(base, other))
+}
+
+pub spec fn area_on_deck(job: Job, base: Rect) -> Int {
+  shared_area(base, Rect { x: 0, y: 0, length: job.pallet.length, width: job.pallet.width })
+}
+
+pub spec fn is_required_share(job: Job, area: Int) -> Bool {
+  area > 0 and area * 100_000 >= job.carton.length * job.carton.width * job.min_support
+}
+
+pub spec fn is_supported(job: Job, layers: [Layer], level: Int, base: Rect) -> Bool {
+  if 0 < level <= layers.size {
+    is_required_share(job, area_resting_on(layers[level - 1], base))
+  } else {
+    is_required_share(job, area_on_deck(job, base))
+  }
+}
+
+pub spec fn is_sound_layer(job: Job, layers: [Layer], level: Int) -> Bool {
+  0 <= level < layers.size and has_no_overlap(layers[level]) and every base in layers[level] {
+    is_carton(job, base)
+      and is_within_overhang(job, base)
+      and is_supported(job, layers, level, base)
+  }
+}
+
+pub spec fn total_cartons(layers: [Layer]) -> Int { layers.sum(layer => layer.size) }
+
+// A pallet that's over a limit by itself gets nothing.
+pub spec fn is_within_limits(job: Job, layers: [Layer]) -> Bool {
+  pallet = job.pallet
+  count = total_cartons(layers)
+  (layers.size == 0 or pallet.deck_height + layers.size * job.carton.height <= pallet.height_limit)
+    and (count == 0 or pallet.weight + count * job.carton.weight <= pallet.weight_limit)
+}
