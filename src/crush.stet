@@ -1,39 +1,122 @@
 // Works out the weight that rests on each carton.
+part proofs/crush
+
 import ./geometry { Layer, Rect }
 import ./job { Job }
+import ./rules
 
 // Loads are counted in parts of one carton's weight. This number has many small factors, so the
 // usual shares are exact. Any other share is rounded up, so that a load is never underestimated.
 pub const parts_per_carton = 128 * 243 * 125 * 49 * 11 * 13
 
+spec fn share_rounded_up(load: Int, contact: Int, support: Int) -> Int {
+  if support > 0 { (load * contact + support - 1).floor_div(support) } else { 0 }
+}
+
+pub spec fn load_rounded_up(layers: [Layer], level: Int, base: Rect) -> Int {
+  decreases layers.size - level
+
+  if level < 0 or level + 1 >= layers.size { return 0 }
+  layers[level + 1].sum(
+    upper => share_rounded_up(
+      parts_per_carton + load_rounded_up(layers, level + 1, upper),
+      rules.shared_area(upper, base),
+      rules.area_resting_on(layers[level], upper),
+    )
+  )
+}
+
+pub spec fn are_loads_at(layers: [Layer], level: Int, carried: [Int]) -> Bool {
+  0 <= level < layers.size and carried.size == layers[level].size and every at in 0..carried.size {
+    carried[at] == load_rounded_up(layers, level, layers[level][at])
+  }
+}
+
+pub spec fn are_searchable(job: Job, layers: [Layer]) -> Bool {
+  every level in 0..layers.size { geometry.is_searchable(job, layers[level]) }
+}
+
 // Returns the load on each carton, in the same order as `layers`. Every carton has to be supported.
 pub fn loads(job: Job, layers: [Layer]) -> List<List<Int>> {
+  proved require are_searchable(job, layers)
+  claim result.size == layers.size
+  claim every level in 0..layers.size { are_loads_at(layers, level, result[level]) }
+
   var carried = layers.map(layer => List.filled(layer.size, 0))
-  for level in reverse 1..layers.size {
-    carried[level - 1] = pass_down(job, layers[level], carried[level], layers[level - 1])
+  for level in reverse 0..max(layers.size - 1, 0) {
+    invariant carried.size == layers.size
+    invariant every done in level..layers.size { are_loads_at(layers, done, carried[done]) }
+
+    carried[level] = pass_down(job, layers, level, carried[level + 1])
   }
 
   carried
 }
 
-// Returns the load on each carton of `lower`, given the load on each carton of `upper`.
-fn pass_down(job: Job, upper: [Rect], carried: [Int], lower: [Rect]) -> List<Int> {
-  supports = upper.map(base => geometry.area_on(job, lower, base))
-  lower.map(base => {
-    (first, end) = geometry.nearby(job, upper, base)
-    var load = 0
-    for at in first..end {
-      contact = geometry.contact_area(upper[at], base)
-      if contact > 0 {
-        load += share(parts_per_carton + carried[at], contact, supports[at])
-      }
-    }
+// Returns the load on each carton at `level`, given the load on each carton of the layer above.
+fn pass_down(job: Job, layers: [Layer], level: Size, above: [Int]) -> List<Int> {
+  proved require are_searchable(job, layers), are_loads_at(layers, level + 1, above)
+  claim are_loads_at(layers, level, result)
 
-    load
-  })
+  lower = layers[level]
+  upper = layers[level + 1]
+  supports = upper.map(base => geometry.area_on(job, lower, base))
+  var carried = List<Int>()
+  for at, base in lower {
+    invariant carried.size == at
+    invariant every done in 0..at { carried[done] == load_rounded_up(layers, level, lower[done]) }
+
+    load = load_from(job, upper, above, supports, base)
+    proof sums_by_position(layers, level, above, supports, base)
+    carried.push(load)
+  }
+
+  carried
+}
+
+spec fn share_from(upper: [Rect], carried: [Int], supports: [Int], base: Rect, at: Int) -> Int {
+  if 0 <= at < upper.size and carried.size == upper.size and supports.size == upper.size {
+    share_rounded_up(
+      parts_per_carton + carried[at],
+      rules.shared_area(upper[at], base),
+      supports[at],
+    )
+  } else {
+    0
+  }
+}
+
+// Returns the load that the cartons of `upper` put on `base`.
+fn load_from(job: Job, upper: [Rect], carried: [Int], supports: [Int], base: Rect) -> Int {
+  proved require geometry.is_searchable(job, upper),
+    carried.size == upper.size,
+    supports.size == upper.size
+  claim result
+    == range_list(0, upper.size).sum(at => share_from(upper, carried, supports, base, at))
+
+  (first, end) = geometry.nearby(job, upper, base)
+  prove every at in 0..upper.size {
+    first <= at < end or share_from(upper, carried, supports, base, at) == 0
+  }
+
+  var load = 0
+  for at in first..end {
+    invariant load
+      == range_list(0, at).sum(done => share_from(upper, carried, supports, base, done))
+
+    contact = geometry.contact_area(upper[at], base)
+    if contact > 0 {
+      load += share(parts_per_carton + carried[at], contact, supports[at])
+    }
+  }
+
+  load
 }
 
 pub fn share(load: Int, contact: Int, support: Int) -> Int {
+  require load >= 0, contact > 0, support > 0
+  claim result == share_rounded_up(load, contact, support)
+
   Int((i128(load) * contact + support - 1) / support)
 }
 

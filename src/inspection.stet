@@ -22,6 +22,9 @@ pub type Load {
 }
   claim rules.is_within_limits(@job, @layers)
   claim every level in 0..@layers.size { rules.is_sound_layer(@job, @layers, level) }
+  claim every level in 0..@layers.size {
+    every base in @layers[level] { rules.is_uncrushed(@job, @layers, level, base) }
+  }
 
 pub fn carton_count(layers: [Layer]) -> Int { layers.sum(layer => layer.size) }
 
@@ -43,6 +46,12 @@ pub fn inspect(job: Job, take layers: List<Layer>) -> Load {
 
   carried = crush.loads(job, layers)
   if not crush.are_bearable(job, carried) { fail Fault.crushed }
+  prove every level in 0..layers.size {
+    every at in 0..layers[level].size { rules.is_uncrushed(job, layers, level, layers[level][at]) }
+  } by {
+    crush.bearable_is_uncrushed(job, layers, level, layers[level][at])
+  }
+
   Load { job, layers, carried }
 }
 

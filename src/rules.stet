@@ -65,3 +65,33 @@ pub spec fn is_within_limits(job: Job, layers: [Layer]) -> Bool {
   (layers.size == 0 or pallet.deck_height + layers.size * job.carton.height <= pallet.height_limit)
     and (count == 0 or pallet.weight + count * job.carton.weight <= pallet.weight_limit)
 }
+
+// Returns the load on the carton `base` at `level`, if each carton weighs `pieces` pieces that
+// can't be divided. What doesn't divide evenly is dropped, so this is never above the exact load,
+// and it's the exact load when `pieces` is a common denominator of all the shares.
+pub spec fn pieces_carried(layers: [Layer], level: Int, base: Rect, pieces: Int) -> Int {
+  decreases layers.size - level
+
+  if level < 0 or level + 1 >= layers.size { return 0 }
+  layers[level + 1].sum(
+    upper => portion(
+      pieces + pieces_carried(layers, level + 1, upper, pieces),
+      shared_area(upper, base),
+      area_resting_on(layers[level], upper),
+    )
+  )
+}
+
+pub spec fn portion(load: Int, contact: Int, support: Int) -> Int {
+  if support > 0 { (load * contact).floor_div(support) } else { 0 }
+}
+
+// Since this is about every number of pieces, it says that the exact load is within the limit.
+pub spec fn is_uncrushed(job: Job, layers: [Layer], level: Int, base: Rect) -> Bool {
+  every pieces: Int {
+    if pieces > 0 {
+      pieces_carried(layers, level, base, pieces) * job.carton.weight
+        <= job.carton.crush_limit * pieces
+    }
+  }
+}
