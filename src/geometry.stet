@@ -71,6 +71,8 @@ pub fn in_order(layer: [Rect]) -> Layer { layer.sorted_by(base => (base.x, base.
 // Returns the `count` cartons that are nearest the deck's center, so that a partial layer doesn't
 // weigh down one end of the pallet.
 pub fn most_central(job: Job, layer: [Rect], count: Int) -> Layer {
+  claim result.size == min(count, layer.size)
+
   if count >= layer.size { return copy layer }
   by_distance = layer.sorted_by(base => {
     dx = 2 * base.x + base.length - job.pallet.length

@@ -1,7 +1,10 @@
 // Plain grids, whose cartons all face one way and stand in columns. The best one is the load that
 // the search has to beat.
+part proofs/grid
+
 import ./geometry { Layer, Rect }
 import ./job { Job, Length }
+import ./rules
 
 // `columns` are counted along x and `rows` along y, and the carton's sides are named likewise.
 pub data Grid { length: Length, width: Length, columns: Int, rows: Int }
@@ -40,6 +43,8 @@ pub fn Grid.centered(self, job: Job) -> Layer {
 // Returns how much of an end carton's side is on the deck when a line of cartons is centered on
 // it, or 0 if the line sticks out too far.
 fn end_contact(job: Job, deck_side: Length, side: Length, count: Int) -> Int {
+  claim result == centered_contact(job, deck_side, side, count)
+
   overhang = max(count * side - deck_side + 1, 0) / 2
   if overhang > job.overhang { 0 } else { min(max(side - overhang, 0), deck_side) }
 }
@@ -47,9 +52,23 @@ fn end_contact(job: Job, deck_side: Length, side: Length, count: Int) -> Int {
 // Returns the grid facing this way that has the most cartons, which may be none. A carton has to
 // touch the deck, so a line has at most two more than fit with no overhang.
 fn largest_facing(job: Job, length: Length, width: Length) -> Grid {
+  claim covers_all(job, length, width, result.columns * result.rows)
+
   var best = Grid { length, width, columns: 0, rows: 0 }
   for extra_columns in 0..3 {
+    invariant every c in 0..extra_columns {
+      every r in 0..3 { covers(job, length, width, c, r, best.columns * best.rows) }
+    }
+
     for extra_rows in 0..3 {
+      invariant every c in 0..extra_columns {
+        every r in 0..3 { covers(job, length, width, c, r, best.columns * best.rows) }
+      }
+
+      invariant every r in 0..extra_rows {
+        covers(job, length, width, extra_columns, r, best.columns * best.rows)
+      }
+
       columns = job.pallet.length / length + extra_columns
       rows = job.pallet.width / width + extra_rows
       corner_support = end_contact(job, job.pallet.length, length, columns)
@@ -63,7 +82,10 @@ fn largest_facing(job: Job, length: Length, width: Length) -> Grid {
   best
 }
 
-pub fn largest(job: Job) -> Grid {
+fn largest(job: Job) -> Grid {
+  claim covers_all(job, job.carton.length, job.carton.width, result.columns * result.rows)
+  claim covers_all(job, job.carton.width, job.carton.length, result.columns * result.rows)
+
   straight = largest_facing(job, job.carton.length, job.carton.width)
   turned = largest_facing(job, job.carton.width, job.carton.length)
   if turned.size() > straight.size() { turned } else { straight }
@@ -76,7 +98,17 @@ pub fn column_height(job: Job) -> Int {
 
 // Returns how many cartons the best valid plain grid holds.
 pub fn best_count(job: Job) -> Int {
-  Int(min(i128(largest(job).size()) * column_height(job), i128(job.cartons_by_weight())))
+  claim rules.is_no_fewer_than_any_grid(job, result)
+
+  size = largest(job).size()
+  count = Int(min(i128(size) * column_height(job), i128(job.cartons_by_weight())))
+  prove every grid: rules.PlainGrid {
+    if rules.is_valid_grid(job, grid) { count >= grid.count }
+  } by {
+    if rules.is_valid_grid(job, grid) { stack_is_covered(job, grid, size) }
+  }
+
+  count
 }
 
 // Drops the rows and columns that `count` cartons don't need. Tiny, heavy cartons would otherwise
@@ -91,10 +123,15 @@ fn Grid.shrunk_to(self, count: Int) -> Grid {
 
 // Returns the layers of the best valid plain grid.
 pub fn best_stack(job: Job) -> List<Layer> {
+  claim rules.is_no_fewer_than_any_grid(job, rules.total_cartons(result))
+
   var layers = List<Layer>(), left = best_count(job)
+  spec wanted = left
   if left == 0 { return layers }
   layer = largest(job).shrunk_to(left).centered(job)
   while left > 0 {
+    invariant rules.total_cartons(layers) + left == wanted
+
     count = min(left, layer.size)
     layers.push(geometry.most_central(job, layer, count))
     left -= count

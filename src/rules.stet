@@ -95,3 +95,57 @@ pub spec fn is_uncrushed(job: Job, layers: [Layer], level: Int, base: Rect) -> B
     }
   }
 }
+
+// Cartons that all face one way, in rows and columns whose first corner is at (x, y), and stacked
+// straight up. Only `count` of the places need be filled.
+pub spec data PlainGrid {
+  x: Int,
+  y: Int,
+  length: Int,
+  width: Int,
+  columns: Int,
+  rows: Int,
+  layers: Int,
+  count: Int,
+}
+
+pub spec fn part_on_deck(start: Int, side: Int, deck_side: Int) -> Int {
+  max(0, min(start + side, deck_side) - max(start, 0))
+}
+
+pub spec fn is_line_within_overhang(job: Job, start: Int, span: Int, deck_side: Int) -> Bool {
+  -job.overhang <= start and start + span <= deck_side + job.overhang
+}
+
+pub spec fn is_place_supported(job: Job, grid: PlainGrid, column: Int, row: Int) -> Bool {
+  is_required_share(
+    job,
+    part_on_deck(grid.x + column * grid.length, grid.length, job.pallet.length)
+      * part_on_deck(grid.y + row * grid.width, grid.width, job.pallet.width),
+  )
+}
+
+pub spec fn is_valid_grid(job: Job, grid: PlainGrid) -> Bool {
+  carton = job.carton
+  pallet = job.pallet
+  ((grid.length == carton.length and grid.width == carton.width)
+      or (grid.length == carton.width and grid.width == carton.length))
+    and grid.columns > 0
+    and grid.rows > 0
+    and grid.layers > 0
+    and grid.count <= grid.columns * grid.rows * grid.layers
+    and is_line_within_overhang(job, grid.x, grid.columns * grid.length, pallet.length)
+    and is_line_within_overhang(job, grid.y, grid.rows * grid.width, pallet.width)
+    and (grid.layers - 1) * carton.weight <= carton.crush_limit
+    and pallet.deck_height + grid.layers * carton.height <= pallet.height_limit
+    and pallet.weight + grid.count * carton.weight <= pallet.weight_limit
+    and every column in 0..grid.columns {
+      every row in 0..grid.rows { is_place_supported(job, grid, column, row) }
+    }
+}
+
+pub spec fn is_no_fewer_than_any_grid(job: Job, count: Int) -> Bool {
+  every grid: PlainGrid {
+    if is_valid_grid(job, grid) { count >= grid.count }
+  }
+}

@@ -6,6 +6,7 @@ import ./inspection { Load, carton_count }
 import ./job { Job }
 import ./merit { Merit }
 import ./patterns
+import ./rules
 import ./stacking
 import ./topping
 
@@ -20,8 +21,13 @@ const mixed_bottoms = 16
 const topped_bottoms = 8
 
 type Search { job: Job, best: Load, best_merit: Merit, effort_left: Int = 0 }
+  claim @best.job == @job
+  claim rules.is_no_fewer_than_any_grid(@job, rules.total_cartons(@best.layers))
 
 pub fn best_load(job: Job) -> Load {
+  claim result.job == job
+  claim rules.is_no_fewer_than_any_grid(job, rules.total_cartons(result.layers))
+
   plain = inspection.inspect(job, grid.best_stack(job)) catch _ { panic("a plain grid is valid") }
   var search = Search { job, best_merit: Merit.of(job, plain.layers), best: plain }
   candidates = patterns.candidates(job)
