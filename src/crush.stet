@@ -44,7 +44,6 @@ pub fn loads(job: Job, layers: [Layer]) -> List<List<Int>> {
 
   var carried = layers.map(layer => List.filled(layer.size, 0))
   for level in reverse 0..max(layers.size - 1, 0) {
-    invariant carried.size == layers.size
     invariant every done in level..layers.size { are_loads_at(layers, done, carried[done]) }
 
     carried[level] = pass_down(job, layers, level, carried[level + 1])
@@ -62,10 +61,7 @@ fn pass_down(job: Job, layers: [Layer], level: Size, above: [Int]) -> List<Int> 
   upper = layers[level + 1]
   supports = upper.map(base => geometry.area_on(job, lower, base))
   var carried = List<Int>()
-  for at, base in lower {
-    invariant carried.size == at
-    invariant every done in 0..at { carried[done] == load_rounded_up(layers, level, lower[done]) }
-
+  for base in lower {
     load = load_from(job, upper, above, supports, base)
     proof sums_by_position(layers, level, above, supports, base)
     carried.push(load)

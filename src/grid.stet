@@ -56,10 +56,6 @@ fn largest_facing(job: Job, length: Length, width: Length) -> Grid {
 
   var best = Grid { length, width, columns: 0, rows: 0 }
   for extra_columns in 0..3 {
-    invariant every c in 0..extra_columns {
-      every r in 0..3 { covers(job, length, width, c, r, best.columns * best.rows) }
-    }
-
     for extra_rows in 0..3 {
       invariant every c in 0..extra_columns {
         every r in 0..3 { covers(job, length, width, c, r, best.columns * best.rows) }

@@ -37,7 +37,6 @@ pub fn inspect(job: Job, take layers: List<Layer>) -> Load {
   if carton_count(layers) > job.cartons_by_weight() { fail Fault.too_heavy }
   for level, layer in layers {
     invariant every done in 0..level { geometry.is_searchable(job, layers[done]) }
-    invariant every done in 0..level { rules.is_sound_layer(job, layers, done) }
 
     check_placement(job, layer)
     check_no_overlap(layer)

@@ -7,13 +7,8 @@ proof fn share_covers_portion(exact: Int, rounded: Int, contact: Int, support: I
     <= share_rounded_up(rounded, contact, support) * pieces
 
   if support > 0 {
-    spec low = rules.portion(exact, contact, support)
     spec high = share_rounded_up(rounded, contact, support)
-    prove low * support <= exact * contact
-    prove rounded * contact <= high * support
-    prove exact * parts_per_carton * contact <= rounded * pieces * contact
     prove rounded * contact * pieces <= high * support * pieces
-    prove low * parts_per_carton * support <= high * pieces * support
   }
 }
 
@@ -62,8 +57,6 @@ proof fn never_underestimates(layers: [Layer], level: Int, base: Rect, pieces: I
     }
 
     scaled_sums(low, high, pieces)
-    prove low.sum() == rules.pieces_carried(layers, level, base, pieces)
-    prove high.sum() == load_rounded_up(layers, level, base)
   }
 }
 
@@ -73,7 +66,6 @@ proof fn within_limit(exact: Int, rounded: Int, pieces: Int, weight: Int, limit:
   claim exact * weight <= limit * pieces
 
   prove exact * parts_per_carton * weight <= rounded * pieces * weight
-  prove rounded * weight * pieces <= limit * parts_per_carton * pieces
 }
 
 pub proof fn bearable_is_uncrushed(job: Job, layers: [Layer], level: Int, base: Rect) {

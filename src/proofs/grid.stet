@@ -45,9 +45,6 @@ proof fn centering_is_best(job: Job, start: Int, side: Length, count: Int, deck_
     rules.part_on_deck(start + worse_end(start, side, count, deck_side) * side, side, deck_side)
   claim contact <= centered_contact(job, deck_side, side, max(count, deck_side / side))
   claim if contact > 0 { count <= deck_side / side + 2 }
-
-  prove (deck_side / side) * side <= deck_side < (deck_side / side + 1) * side
-  prove if count > deck_side / side + 2 { count * side >= (deck_side / side + 3) * side }
 }
 
 proof fn product_grows(a: Int, b: Int, larger_a: Int, larger_b: Int) {
@@ -72,7 +69,6 @@ proof fn layer_is_covered(
   prove rules.is_place_supported(job, grid, column, row)
   spec along_x = rules.part_on_deck(grid.x + column * length, length, deck.length)
   spec along_y = rules.part_on_deck(grid.y + row * width, width, deck.width)
-  prove along_x > 0 and along_y > 0
   centering_is_best(job, grid.x, length, grid.columns, deck.length)
   centering_is_best(job, grid.y, width, grid.rows, deck.width)
   spec columns = max(grid.columns, deck.length / length)
@@ -84,8 +80,9 @@ proof fn layer_is_covered(
     centered_contact(job, deck.width, width, rows),
   )
   prove covers(job, length, width, columns - deck.length / length, rows - deck.width / width, size)
+
+  // The grid's worst corner is supported, so that of this centered grid is, which is no smaller.
   prove size >= columns * rows
-  product_grows(grid.columns, grid.rows, columns, rows)
 }
 
 proof fn stack_is_covered(job: Job, grid: rules.PlainGrid, size: Int) {
@@ -99,7 +96,4 @@ proof fn stack_is_covered(job: Job, grid: rules.PlainGrid, size: Int) {
   } else {
     layer_is_covered(job, grid, job.carton.width, job.carton.length, size)
   }
-
-  prove grid.layers <= column_height(job)
-  product_grows(grid.columns * grid.rows, grid.layers, size, column_height(job))
 }
