@@ -29,6 +29,10 @@ pub fn best_load(job: Job) -> Load {
   claim rules.is_no_fewer_than_any_grid(job, rules.total_cartons(result.layers))
 
   plain = inspection.inspect(job, grid.best_stack(job)) catch _ { panic("a plain grid is valid") }
+
+  // One carton in the middle of the deck is a plain grid, so if there's none, nothing fits.
+  if plain.count() == 0 { return plain }
+
   var search = Search { job, best_merit: Merit.of(job, plain.layers), best: plain }
   candidates = patterns.candidates(job)
   search.try_each(candidates, pattern => stacking.columns(job, pattern))
@@ -72,9 +76,9 @@ fn Search.try_toppings(edit self, bottoms: [Layer], uppers: [Layer]) {
   }
 
   // A partial layer may have the strength for a smaller one, and so on.
-  loop {
+  @effort_left = effort_per_stage
+  while @effort_left > 0 {
     count = @best.count()
-    @effort_left = effort_per_stage
     @top_off(copy @best.layers, uppers)
     if @best.count() == count { break }
   }

@@ -93,3 +93,10 @@ test "a partial top layer stops at the weight limit" {
   job.pallet.weight_limit = 139
   expect best_load(job).count() == 13
 }
+
+test "a long deck that's too narrow for any carton is quick" {
+  var job = job_for(154, 49)
+  job.pallet.length = 1
+  job.pallet.width = 100_000_000
+  expect best_load(job).count() == 0
+}

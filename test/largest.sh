@@ -1,0 +1,29 @@
+#!/bin/sh
+# Runs the built program, $PROGRAM, on very large loads and on the ends of each number's range.
+set -eu
+
+# Checks that the load has at least the given number of cartons, and that the last one is listed.
+expect_at_least() {
+  least=$1
+  shift
+  "$PROGRAM" --pallet 1200x1000 --max-height 1800 --weight 1 --max-weight 1000000 "$@" > out
+  count=$(head -n 1 out | cut -d ' ' -f 1 | tr -d ,)
+  last=$(tail -n 1 out | awk '{ print $1 }')
+  if [ "$count" -lt "$least" ] || [ "$last" != "$count" ]; then
+    echo "$*: expected at least $least cartons, but got $count and listed $last"
+    exit 1
+  fi
+}
+
+# A million cartons: in a cube, in one layer, and in 100,000 layers.
+expect_at_least 1000000 --carton 10x10x10 --crush 1000
+expect_at_least 1000000 --carton 1.1x1x1000 --crush 1000
+expect_at_least 1000000 --carton 400x300x0.01 --crush 1000000
+
+# Close to the largest layer that's searched. Its best plain grid holds 891,684.
+expect_at_least 891685 --carton 9.7x7.1x20 --crush 50.5 --overhang 10
+
+expect_at_least 4 --carton 100000x100000x100000 --pallet 100000x100000 --max-height 100000 \
+  --overhang 100000 --support 0 --crush 10000000 --max-weight 10000000
+expect_at_least 1000 --carton 0.001x0.001x0.001 --pallet 100000x100000 --max-height 100000 \
+  --weight 10000 --crush 10000000 --max-weight 10000000
