@@ -15,3 +15,13 @@
 5. The load is never taller or heavier than the pallet's limits.
 6. I never get fewer cartons than the best valid plain grid holds.
 7. The report gives every carton's position, and those are the positions that were checked.
+
+## Other rules that a user would notice
+- A value that's exactly at its limit is allowed.
+- Among loads with as many cartons, the one with the fewest layers wins, then the least overhang, then the fullest lower layers, and then the most cartons that bridge two or more below.
+- A lower layer may have gaps too, where a pattern's carton would lack support.
+- Loads are rounded up by less than a ten-billionth of a carton's weight at each contact. So an interlocked stack that's exactly at the crush limit may be passed over. Columns are always exact.
+- The load that's printed is rounded to the nearest 0.001, and the support is rounded down.
+- The search is limited by work and not by time, so a job gets the same answer on every machine. Large layers get fewer patterns, and a job with room for over 20,000 cartons in one layer just gets its best plain grid.
+- Tipping isn't checked. With `--support` at 50 or below, a carton's center may be over nothing.
+- Layers aren't drawn if a carton's short side is under a thirtieth of the load's length.
