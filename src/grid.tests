@@ -1,13 +1,18 @@
 import ./inspection
 import ./model
-import ./samples { SmallJob, roomy_job, straight }
+import ./samples { RealJob, SmallJob, roomy_job, straight }
 
-test "the best grid is valid, and as large as any that a model finds" (small: SmallJob) {
-  job = small.job()
+fn check_best_grid(job: Job) {
   layers = best_stack(job)
   expect model.is_valid(job, layers)
   expect inspection.inspect(job, layers).count() == model.best_grid_count(job)
 }
+
+test "the best grid is valid, and as large as any that a model finds" (small: SmallJob) {
+  check_best_grid(small.job())
+}
+
+test "so is the best grid on a real pallet" (real: RealJob) { check_best_grid(real.job()) }
 
 test "a grid only uses as much of the overhang as its corners' support allows" {
   var job = Job { ..roomy_job(), overhang: 2 }

@@ -9,11 +9,16 @@ fn whole(n: Int) -> Fraction {
   Fraction { numerator: Integer.from_int(n), denominator: Integer.from_int(1) }
 }
 
+// The sum is in lowest terms, or the fractions of a tall, interlocked stack would be enormous.
 fn Fraction.plus(self, other: Fraction) -> Fraction {
-  Fraction {
-    numerator: @numerator.mul(other.denominator).add(other.numerator.mul(@denominator)),
-    denominator: @denominator.mul(other.denominator),
-  }
+  numerator = @numerator.mul(other.denominator).add(other.numerator.mul(@denominator))
+  denominator = @denominator.mul(other.denominator)
+  common = numerator.magnitude.gcd(denominator.magnitude).to_integer()
+  Fraction { numerator: quotient(numerator, common), denominator: quotient(denominator, common) }
+}
+
+fn quotient(a: Integer, b: Integer) -> Integer {
+  (a.div_rem_floor(b) else panic("a denominator isn't 0")).quotient
 }
 
 fn Fraction.scaled(self, up: Int, down: Int) -> Fraction {
@@ -72,11 +77,24 @@ pub fn is_valid(job: Job, layers: [Layer]) -> Bool {
   not crushes_a_carton(job, layers)
 }
 
-// Tries a grid at every position. If its four corners are placed well, so are the other cartons.
+// Returns the places where a line of cartons may start. That's all of them in a small job. A real
+// one has thousands, of which this gives the two ends and those nearest the middle.
+fn starts(job: Job, deck_side: Int, span: Int) -> List<Int> {
+  first = -job.overhang
+  last = min(job.overhang, deck_side + job.overhang - span)
+  if last - first <= 10 {
+    return List.filled_by(max(last - first + 1, 0), at => first + at)
+  }
+
+  middle = (deck_side - span) / 2
+  [first, middle - 1, middle, middle + 1, last].map(at => at.clamp(first, last))
+}
+
+// If a grid's four corners are placed well, so are its other cartons.
 fn grid_fits(job: Job, length: Int, width: Int, columns: Int, rows: Int) -> Bool {
   deck = Rect { x: 0, y: 0, length: job.pallet.length, width: job.pallet.width }
-  for x in -job.overhang..=min(job.overhang, deck.length + job.overhang - columns * length) {
-    for y in -job.overhang..=min(job.overhang, deck.width + job.overhang - rows * width) {
+  for x in starts(job, deck.length, columns * length) {
+    for y in starts(job, deck.width, rows * width) {
       far_x = x + (columns - 1) * length
       far_y = y + (rows - 1) * width
       corners = [(x, y), (x, far_y), (far_x, y), (far_x, far_y)].map(((left, front)) => Rect {
@@ -93,7 +111,7 @@ fn grid_fits(job: Job, length: Int, width: Int, columns: Int, rows: Int) -> Bool
   false
 }
 
-// Returns the count of the best valid plain grid, for a small job.
+// Returns the count of the best valid plain grid, for a job with under 20 cartons along a side.
 pub fn best_grid_count(job: Job) -> Int {
   carton = job.carton
   pallet = job.pallet

@@ -1,4 +1,5 @@
 // Jobs and cartons for the tests of several modules.
+import random
 import ./geometry { Rect }
 import ./job { Carton, Job, Pallet }
 
@@ -17,6 +18,7 @@ pub fn turned(x: Int, y: Int) -> Rect { Rect { x, y, length: 2, width: 4 } }
 
 type Side = Int where 2 <= it <= 9
 type DeckSide = Int where 1 <= it <= 22
+type Little = Int where 1 <= it <= 7
 type Few = Int where 0 <= it <= 5
 type Crush = Int where 0 <= it <= 20
 type Percent = Int where 0 <= it <= 100
@@ -26,9 +28,12 @@ type Payload = Int where 1 <= it <= 300
 pub data SmallJob {
   length: Side,
   width: Side,
+  height: Little,
+  weight: Little,
   deck_length: DeckSide,
   deck_width: DeckSide,
   spare_layers: Few,
+  headroom: Few,
   overhang: Few,
   support: Percent,
   crush_limit: Crush,
@@ -40,20 +45,64 @@ pub fn SmallJob.job(self) -> Job {
     carton: Carton {
       length: @length,
       width: @width,
-      height: 2,
-      weight: 4,
+      height: @height,
+      weight: @weight,
       crush_limit: @crush_limit,
     },
     // Generated numbers lean toward small ones, which should give large decks and tall stacks.
     pallet: Pallet {
       length: 23 - @deck_length,
       width: 23 - @deck_width,
-      height_limit: 12 - 2 * @spare_layers,
+      height_limit: 1 + (5 - @spare_layers) * @height + @headroom % @height,
       weight_limit: (@payload else 10_000) + 3,
       deck_height: 1,
       weight: 3,
     },
     overhang: @overhang,
     min_support: @support * 1000,
+  }
+}
+
+// A generated job with the sizes of a real pallet. It's made from a seed, since generated numbers
+// lean toward the ends of their ranges, and real cartons don't.
+pub data RealJob { seed: u64 }
+
+// The deck's length, width, height and weight, in thousandths of a millimeter and a kilogram.
+const real_pallets = [
+  (1_200_000, 800_000, 144_000, 25_000),
+  (1_200_000, 1_000_000, 162_000, 33_000),
+  (1_219_200, 1_016_000, 120_650, 16_783),
+  (1_100_000, 1_100_000, 0, 0),
+  (800_000, 600_000, 144_000, 9500),
+]
+
+// Round numbers make cartons fit exactly and loads meet their limits, so they're drawn often.
+fn between(edit rng: random.Rng, low: Int, high: Int, round_step: Int) -> Int {
+  step = [1, round_step / 50, round_step][rng.below(3)]
+  low + rng.below((high - low) / step + 1) * step
+}
+
+pub fn RealJob.job(self) -> Job {
+  var rng = random.new(@seed)
+  (length, width, deck_height, pallet_weight) = real_pallets[rng.below(real_pallets.size)]
+  weight = between(edit rng, 500, 25_000, 500)
+  Job {
+    carton: Carton {
+      length: between(edit rng, 250_000, 650_000, 50_000),
+      width: between(edit rng, 150_000, 450_000, 50_000),
+      height: between(edit rng, 150_000, 500_000, 50_000),
+      weight,
+      crush_limit: between(edit rng, 0, 8 * weight, weight),
+    },
+    pallet: Pallet {
+      length,
+      width,
+      height_limit: between(edit rng, 800_000, 2_000_000, 100_000),
+      weight_limit: between(edit rng, 100_000, 1_500_000, 100_000),
+      deck_height,
+      weight: pallet_weight,
+    },
+    overhang: if rng.below(2) == 0 { 0 } else { between(edit rng, 0, 80_000, 10_000) },
+    min_support: if rng.below(2) == 0 { 75_000 } else { between(edit rng, 40_000, 100_000, 5000) },
   }
 }

@@ -1,6 +1,6 @@
 import ./job { Carton, Pallet }
 import ./model
-import ./samples { SmallJob }
+import ./samples { RealJob, SmallJob }
 
 // In mm and kg, on a deck of 1200 by 1000 with room for four layers.
 fn job_for(length: job.Length, width: job.Length) -> Job {
@@ -12,12 +12,20 @@ fn job_for(length: job.Length, width: job.Length) -> Job {
   }
 }
 
-test "the load is valid, and holds no fewer than any valid plain grid" (small: SmallJob) {
-  set_time_limit(120s)
-  job = small.job()
+fn check_best_load(job: Job) {
   load = best_load(job)
   expect model.is_valid(job, load.layers)
   expect load.count() >= model.best_grid_count(job)
+}
+
+test "the load is valid, and holds no fewer than any valid plain grid" (small: SmallJob) {
+  set_time_limit(120s)
+  check_best_load(small.job())
+}
+
+test "a real pallet's load is valid, and holds no fewer than its plain grid" (real: RealJob) {
+  set_time_limit(120s)
+  check_best_load(real.job())
 }
 
 test "a denser pattern replaces the plain grid" {
