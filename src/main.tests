@@ -1,9 +1,10 @@
 // These tests run the real main on a simulated machine.
 import server/scenarios { CommandResult, run_command, start_command }
-import ./geometry { Rect }
-import ./job { number }
-import ./model
-import ./samples { SmallJob }
+import ./geometry { Layer, Rect }
+import ./job { Job }
+import ./model { decimal }
+import ./samples { RealJob, SmallJob }
+import ./summary { Summary }
 
 fn with_tool(scene: fn()) { scenarios.run(main, autostart: false, scene) }
 
@@ -58,44 +59,149 @@ test "prints JSON" with scenarios {
   })
 }
 
-fn arguments(small: SmallJob) -> Text {
-  job = small.job()
+fn arguments(job: Job) -> Text {
   carton = job.carton
   pallet = job.pallet
   [
-    "--carton {number(carton.length)}x{number(carton.width)}x{number(carton.height)}",
-    "--weight {number(carton.weight)} --crush {number(carton.crush_limit)}",
-    "--pallet {number(pallet.length)}x{number(pallet.width)}",
-    "--max-height {number(pallet.height_limit)} --deck-height {number(pallet.deck_height)}",
-    "--max-weight {number(pallet.weight_limit)} --pallet-weight {number(pallet.weight)}",
-    "--overhang {number(job.overhang)} --support {number(job.min_support)}",
+    "--carton {decimal(carton.length)}x{decimal(carton.width)}x{decimal(carton.height)}",
+    "--weight {decimal(carton.weight)} --crush {decimal(carton.crush_limit)}",
+    "--pallet {decimal(pallet.length)}x{decimal(pallet.width)}",
+    "--max-height {decimal(pallet.height_limit)} --deck-height {decimal(pallet.deck_height)}",
+    "--max-weight {decimal(pallet.weight_limit)} --pallet-weight {decimal(pallet.weight)}",
+    "--overhang {decimal(job.overhang)} --support {decimal(job.min_support)}",
   ].join(" ")
 }
 
-test "the printed positions pass the model's rules" (small: SmallJob) with scenarios {
-  set_time_limit(120s)
-  job = small.job()
+fn listed_layers(printed: Summary) -> List<Layer> {
+  var layers = List.filled(printed.layer_counts.size, List<Rect>())
+  for carton in printed.cartons {
+    layers[carton.layer - 1].push(Rect {
+      x: carton.x.units,
+      y: carton.y.units,
+      length: carton.size_x.units,
+      width: carton.size_y.units,
+    })
+  }
+
+  layers
+}
+
+// Works out every figure again from the printed positions.
+fn check_figures(job: Job, printed: Summary) {
+  layers = listed_layers(printed)
+  expect printed.count == printed.cartons.size
+  expect printed.layer_counts == layers.map(layer => Int(layer.size))
+  expect printed.height.units == job.pallet.deck_height + layers.size * job.carton.height
+  expect printed.weight.units == job.pallet.weight + printed.count * job.carton.weight
+
+  loads = model.printed_loads(job, layers)
+  var row = 0
+  for level, layer in layers {
+    for base in layer {
+      carton = printed.cartons[row]
+      (least_load, most_load) = loads[row]
+      expect carton.layer == level + 1
+      expect carton.z.units == job.pallet.deck_height + level * job.carton.height
+      expect carton.support_percent.units == model.support_share(job, layers, level, base)
+      expect least_load <= carton.load.units <= most_load
+      row += 1
+    }
+  }
+}
+
+fn check_overview(job: Job, printed: Summary, overview: Str) {
+  layers = listed_layers(printed)
+  overhang = model.most_overhang(job, layers)
+  support = printed.cartons.map(carton => carton.support_percent.units).sorted()[0]
+  load = printed.cartons.map(carton => carton.load.units).sorted().reversed()[0]
+  counts =
+    "{printed.count.with_noun("carton", "cartons")} in {layers.size.with_noun("layer", "layers")}"
+  expect overview == """
+    {counts} (the best plain grid holds {printed.plain_grid_count})
+
+    Height         {decimal(printed.height.units)} (limit {decimal(job.pallet.height_limit)})
+    Weight         {decimal(printed.weight.units)} (limit {decimal(job.pallet.weight_limit)})
+    Most overhang  {decimal(overhang)} (limit {decimal(job.overhang)})
+    Least support  {decimal(support)}% (required {decimal(job.min_support)}%)
+    Greatest load  {decimal(load)} (crush limit {decimal(job.carton.crush_limit)})
+    """
+}
+
+fn check_table(printed: Summary, table: Str) {
+  lines = table.lines()
+  expect lines.size == printed.cartons.size + 1
+  expect lines[0].words().list().join(" ") == "carton layer x y z size x size y support % load"
+  for at, carton in printed.cartons {
+    amounts = [
+      carton.x,
+      carton.y,
+      carton.z,
+      carton.size_x,
+      carton.size_y,
+      carton.support_percent,
+      carton.load,
+    ].map(amount => decimal(amount.units))
+    expect lines[at + 1].words().list().join(" ") == "{at + 1} {carton.layer} {amounts.join(" ")}"
+    expect lines[at + 1].size == lines[0].size
+  }
+}
+
+// Checks the JSON against the model, and then the report against the JSON.
+fn check_output(job: Job) {
   with_tool(() => {
-    ran = run_command("{arguments(small)} --json")
+    ran = run_command("{arguments(job)} --json")
+    reported = run_command(arguments(job))
     grid_count = model.best_grid_count(job)
     expect ran.exit_code == if grid_count == 0 { 1 } else { 0 }
+    expect reported.exit_code == ran.exit_code
     if grid_count == 0 { return }
 
-    printed = json.decode<summary.Summary>(ran.stdout) catch e { panic("{e}") }
-    var layers = List.filled(printed.layer_counts.size, List<Rect>())
-    for carton in printed.cartons {
-      expect carton.z.units == job.pallet.deck_height + (carton.layer - 1) * job.carton.height
-      layers[carton.layer - 1].push(Rect {
-        x: carton.x.units,
-        y: carton.y.units,
-        length: carton.size_x.units,
-        width: carton.size_y.units,
-      })
-    }
-
+    printed = json.decode<Summary>(ran.stdout) catch e { panic("{e}") }
+    layers = listed_layers(printed)
+    expect layers == search.best_load(job).layers
     expect model.is_valid(job, layers)
-    expect printed.count == printed.cartons.size and printed.count >= grid_count
-    expect printed.plain_grid_count == grid_count
+    expect printed.count >= grid_count and printed.plain_grid_count == grid_count
+    check_figures(job, printed)
+
+    text = reported.stdout
+    drawings_start = text.find_bytes("\n\nLayer") else panic("no layer is described")
+    table_start = text.find_bytes("carton  layer") else panic("there's no table")
+    check_overview(job, printed, text[..drawings_start])
+    check_table(printed, text[table_start..])
+  })
+}
+
+test "the printed positions and figures agree with the model" (small: SmallJob) with scenarios {
+  set_time_limit(120s)
+  check_output(small.job())
+}
+
+test "so do those of a real pallet" (real: RealJob) with scenarios {
+  set_time_limit(120s)
+  check_output(real.job())
+}
+
+// The upper layer is the lower one's mirror image. Its corner cartons have 45 of their 330 over a
+// gap, so they're 86.363% supported.
+test "the README's example has uneven support and loads" with scenarios {
+  with_tool(() => {
+    report = run_command(
+      "--carton 450x330x700 --weight 12.5 --crush 60 --pallet 1200x1000 --deck-height 144 "
+        + "--max-height 1600 --max-weight 1000"
+    ).stdout
+    expect report.contains("Least support  86.363% (required 75%)\nGreatest load  13.75 (crush")
+    expect report.contains("""
+      carton  layer    x    y    z  size x  size y  support %    load
+           1      1   45   50  144     330     450        100   13.75
+           2      1   45  500  144     330     450        100   13.75
+           3      1  375   50  144     330     450        100  12.955
+           4      1  375  500  144     330     450        100  12.955
+           5      1  705    5  144     450     330        100  10.795
+           6      1  705  335  144     450     330        100    12.5
+           7      1  705  665  144     450     330        100  10.795
+           8      2   45    5  844     450     330     86.363       0
+           9      2   45  335  844     450     330        100       0
+      """)
   })
 }
 

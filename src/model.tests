@@ -27,6 +27,11 @@ fn Fraction.scaled(self, up: Int, down: Int) -> Fraction {
 
 fn Fraction.exceeds(self, n: Int) -> Bool { @numerator.compare(@denominator.mul_int(n)) > 0 }
 
+fn Fraction.nearest(self) -> Int {
+  rounded = quotient(@numerator.mul_int(2).add(@denominator), @denominator.mul_int(2))
+  rounded.to_int() else panic("a load is no more than the weight limit")
+}
+
 fn shared_area(a: Rect, b: Rect) -> Int {
   max(0, min(a.x + a.length, b.x + b.length) - max(a.x, b.x))
     * max(0, min(a.y + a.width, b.y + b.width) - max(a.y, b.y))
@@ -45,7 +50,7 @@ fn is_placed_well(job: Job, layer: [Rect], below: [Rect], base: Rect) -> Bool {
     and i128(support) * 100_000 >= i128(base.length * base.width) * job.min_support
 }
 
-fn crushes_a_carton(job: Job, layers: [Layer]) -> Bool {
+fn exact_loads(job: Job, layers: [Layer]) -> List<List<Fraction>> {
   var carried = layers.map(layer => layer.map(_ => whole(0)))
   for level in reverse 1..layers.size {
     for at, upper in layers[level] {
@@ -59,7 +64,51 @@ fn crushes_a_carton(job: Job, layers: [Layer]) -> Bool {
     }
   }
 
-  carried.any(layer => layer.any(load => load.exceeds(job.carton.crush_limit)))
+  carried
+}
+
+fn crushes_a_carton(job: Job, layers: [Layer]) -> Bool {
+  exact_loads(job, layers).any(layer => layer.any(load => load.exceeds(job.carton.crush_limit)))
+}
+
+// Returns the least and the most that may be printed as each carton's load. They only differ if the
+// ten-billionth of a carton that NOTES.md allows at each contact can change the rounding.
+pub fn printed_loads(job: Job, layers: [Layer]) -> List<(Int, Int)> {
+  var contacts = 0
+  for level in 1..layers.size {
+    for upper in layers[level] {
+      contacts += layers[level - 1].count(lower => shared_area(upper, lower) > 0)
+    }
+  }
+
+  allowance = whole(job.carton.weight).scaled(contacts, 10_000_000_000)
+  exact_loads(job, layers)
+    .flat_map(layer => layer.map(load => (load.nearest(), load.plus(allowance).nearest())))
+}
+
+// Returns the share of `base` that's supported, in thousandths of a percent and rounded down.
+pub fn support_share(job: Job, layers: [Layer], level: Int, base: Rect) -> Int {
+  deck = Rect { x: 0, y: 0, length: job.pallet.length, width: job.pallet.width }
+  below: Layer = if level == 0 { [deck] } else { layers[level - 1] }
+  Int(i128(below.sum(other => shared_area(base, other))) * 100_000 / (base.length * base.width))
+}
+
+pub fn most_overhang(job: Job, layers: [Layer]) -> Int {
+  past_edges = layers.flat_map(layer => layer.flat_map(base => [
+    -base.x,
+    -base.y,
+    base.x + base.length - job.pallet.length,
+    base.y + base.width - job.pallet.width,
+  ]))
+
+  max(past_edges.max() else 0, 0)
+}
+
+// Writes a number of thousandths with no more decimal places than it needs.
+pub fn decimal(thousandths: Int) -> Text {
+  var digits = "{thousandths.abs() / 1000}.{(thousandths.abs() % 1000).zero_pad(3)}"
+  while digits.ends_with("0") { _ = digits.pop() }
+  "{if thousandths < 0 { "-" } else { "" }}{digits.trim_suffix(".")}"
 }
 
 pub fn is_valid(job: Job, layers: [Layer]) -> Bool {
