@@ -1,5 +1,6 @@
 // These tests run the real main on a simulated machine.
 import server/scenarios { CommandResult, run_command, start_command }
+import ./drawing { Frame }
 import ./geometry { Layer, Rect }
 import ./job { Job }
 import ./model { decimal }
@@ -127,6 +128,34 @@ fn check_overview(job: Job, printed: Summary, overview: Str) {
     """
 }
 
+// Reads a list such as "1-3, 5".
+fn layer_numbers(list: Str) -> List<Int> {
+  list.split(',').list().flat_map(run => {
+    ends = run.trim().split('-').map(end => end.to_int() else panic("{run} isn't a range"))
+    List.filled_by(ends[ends.size - 1] - ends[0] + 1, at => ends[0] + at)
+  })
+}
+
+// Each layer has to be named once, above its own picture. drawing.tests reads the pictures.
+fn check_drawings(job: Job, layers: [Layer], drawings: Str) {
+  frame = Frame.around(job, layers) else panic("a generated job has large cartons")
+  sections = drawings.split_text("Layer")
+  var named = List<Int>()
+  for section in sections[1..] {
+    (heading, picture) = section.cut('\n')
+    (list, count) = heading.trim_prefix("s").cut(':')
+    for number in layer_numbers(list) {
+      layer = layers[number - 1]
+      expect count == " {layer.size.with_noun("carton", "cartons")}"
+      expect picture == "{frame.draw(layer)}\n"
+      named.push(number)
+    }
+  }
+
+  expect named.sorted() == List.filled_by(layers.size, level => level + 1)
+  expect sections.size - 1 == Set.of(layers).size
+}
+
 fn check_table(printed: Summary, table: Str) {
   lines = table.lines()
   expect lines.size == printed.cartons.size + 1
@@ -167,6 +196,7 @@ fn check_output(job: Job) {
     drawings_start = text.find_bytes("\n\nLayer") else panic("no layer is described")
     table_start = text.find_bytes("carton  layer") else panic("there's no table")
     check_overview(job, printed, text[..drawings_start])
+    check_drawings(job, layers, text[drawings_start..table_start])
     check_table(printed, text[table_start..])
   })
 }
