@@ -9,18 +9,27 @@ import ./search
 import ./summary
 
 fn main() -> u8 {
-  options = cli.read<Options>("palletize") catch e { return cli.report(e) }
+  claim if result == 0 { print returned 0 }
+  claim every print(_) returned code { result == code }
+
+  options = cli.read<Options>("palletize", prints_help: false) catch e {
+    if e.reason is not :help { return cli.report(e) }
+    return print(e.help.map(line => "{line}\n").join(""))
+  }
+
   job = options.job()
   load = search.best_load(job)
   if load.count() == 0 {
     return io.report(1, "palletize: no carton fits: {system.unquoted_line(report.why_empty(job))}")
   }
 
-  output = if options.json {
-    json.encode(summary.summarize(load)) + "\n"
-  } else {
-    report.text(load)
-  }
+  print(if options.json { json.encode(summary.summarize(load)) + "\n" } else { report.text(load) })
+}
+
+// Returns the exit code.
+fn print(output: Str) -> u8 {
+  claim result == if io.with_stdout returned _ { 0 } else { 3 }
+  claim if result == 0 { io.printed() == output.bytes }
 
   io.with_stdout(add => add(output)) catch e {
     return io.report(3, "palletize: the output is incomplete: {e}")

@@ -31,3 +31,15 @@ expect_text err '--carton'
 
 expect_exit 0 "$PROGRAM" --help
 expect_text out usage
+
+# Output that can't be written, to a full disk or a closed stream, is never taken for success.
+to_full_disk() { "$@" > /dev/full; }
+to_closed_stream() { "$@" >&-; }
+
+job="$euro --carton 400x200x250 --weight 10 --crush 100"
+for arguments in "$job" "$job --json" "$job --carton 40x20x250 --weight 0.01" --help; do
+  for destination in to_full_disk to_closed_stream; do
+    expect_exit 3 $destination "$PROGRAM" $arguments
+    expect_text err 'the output is incomplete'
+  done
+done
