@@ -15,6 +15,7 @@ spec fn share_rounded_up(load: Int, contact: Int, support: Int) -> Int {
 
 pub spec fn load_rounded_up(layers: [Layer], level: Int, base: Rect) -> Int {
   decreases layers.size - level
+  claim result >= 0
 
   if level < 0 or level + 1 >= layers.size { return 0 }
   layers[level + 1].sum(
@@ -124,7 +125,15 @@ pub fn are_bearable(job: Job, carried: [List<Int>]) -> Bool {
   carried.all(layer => layer.all(load => is_bearable(job, load)))
 }
 
+pub spec fn is_nearest_weight(job: Job, load: Int, weight: Int) -> Bool {
+  (2 * weight - 1) * parts_per_carton
+    <= 2 * load * job.carton.weight
+    < (2 * weight + 1) * parts_per_carton
+}
+
 // Converts a load to the nearest thousandth of the user's unit of weight.
 pub fn as_weight(job: Job, load: Int) -> Int {
+  claim if load >= 0 { is_nearest_weight(job, load, result) }
+
   Int((i128(load) * job.carton.weight + parts_per_carton / 2) / parts_per_carton)
 }

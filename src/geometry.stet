@@ -84,9 +84,18 @@ pub fn most_central(job: Job, layer: [Rect], count: Int) -> Layer {
 }
 
 pub fn most_overhang(job: Job, layers: [Layer]) -> Int {
+  claim result == rules.most_overhang(job, layers)
+
   var most = 0
-  for layer in layers {
-    for base in layer { most = max(most, overhang(job, base)) }
+  for level, layer in layers {
+    invariant most == rules.most_overhang(job, layers[..level])
+
+    for at, base in layer {
+      invariant most
+        == max(rules.most_overhang(job, layers[..level]), rules.layer_overhang(job, layer[..at]))
+
+      most = max(most, overhang(job, base))
+    }
   }
 
   most

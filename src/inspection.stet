@@ -25,6 +25,14 @@ pub type Load {
   claim every level in 0..@layers.size {
     every base in @layers[level] { rules.is_uncrushed(@job, @layers, level, base) }
   }
+  claim crush.are_searchable(@job, @layers)
+  claim @carried.size == @layers.size
+    and every level in 0..@layers.size { crush.are_loads_at(@layers, level, @carried[level]) }
+  claim every layer in @carried {
+    every load in layer {
+      load * @job.carton.weight <= @job.carton.crush_limit * crush.parts_per_carton
+    }
+  }
 
 pub fn carton_count(layers: [Layer]) -> Int { layers.sum(layer => layer.size) }
 

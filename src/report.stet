@@ -2,7 +2,7 @@
 import ./drawing { Frame }
 import ./geometry { Layer }
 import ./inspection { Load }
-import ./job { Job, Thousandths, number }
+import ./job { Job, number }
 import ./summary { Placement, Summary, summarize }
 
 pub fn text(load: Load) -> Text {
@@ -24,12 +24,8 @@ pub fn why_empty(job: Job) -> Str {
 fn overview(load: Load, facts: Summary) -> Text {
   job = load.job
   overhang = geometry.most_overhang(job, load.layers)
-  var least_support: Thousandths = 100, greatest_load: Thousandths = 0
-  for carton in facts.cartons {
-    least_support = min(least_support, carton.support_percent)
-    greatest_load = max(greatest_load, carton.load)
-  }
-
+  least_support = facts.least_support()
+  greatest_load = facts.greatest_load()
   cartons = facts.count.with_noun("carton", "cartons")
   layers = load.layers.size.with_noun("layer", "layers")
   """

@@ -22,6 +22,23 @@ pub spec fn is_within_overhang(job: Job, base: Rect) -> Bool {
     and base.y + base.width <= job.pallet.width + job.overhang
 }
 
+// Returns how far the worst of these cartons sticks out past an edge of the deck.
+pub spec fn layer_overhang(job: Job, layer: [Rect]) -> Int {
+  claim result >= 0
+
+  base = layer.last() else return 0
+  past_ends = max(-base.x, base.x + base.length - job.pallet.length)
+  past_sides = max(-base.y, base.y + base.width - job.pallet.width)
+  max(layer_overhang(job, layer[..layer.size - 1]), max(past_ends, past_sides))
+}
+
+pub spec fn most_overhang(job: Job, layers: [Layer]) -> Int {
+  claim result >= 0
+
+  top = layers.last() else return 0
+  max(most_overhang(job, layers[..layers.size - 1]), layer_overhang(job, top))
+}
+
 pub spec fn has_no_overlap(layer: [Rect]) -> Bool {
   every i in 0..layer.size {
     every j in i + 1..layer.size { shared_area(layer[i], layer[j]) == 0 }
@@ -40,12 +57,16 @@ pub spec fn is_required_share(job: Job, area: Int) -> Bool {
   area > 0 and area * 100_000 >= job.carton.length * job.carton.width * job.min_support
 }
 
-pub spec fn is_supported(job: Job, layers: [Layer], level: Int, base: Rect) -> Bool {
+pub spec fn supported_area(job: Job, layers: [Layer], level: Int, base: Rect) -> Int {
   if 0 < level <= layers.size {
-    is_required_share(job, area_resting_on(layers[level - 1], base))
+    area_resting_on(layers[level - 1], base)
   } else {
-    is_required_share(job, area_on_deck(job, base))
+    area_on_deck(job, base)
   }
+}
+
+pub spec fn is_supported(job: Job, layers: [Layer], level: Int, base: Rect) -> Bool {
+  is_required_share(job, supported_area(job, layers, level, base))
 }
 
 pub spec fn is_sound_layer(job: Job, layers: [Layer], level: Int) -> Bool {
@@ -92,6 +113,21 @@ pub spec fn is_uncrushed(job: Job, layers: [Layer], level: Int, base: Rect) -> B
     if pieces > 0 {
       pieces_carried(layers, level, base, pieces) * job.carton.weight
         <= job.carton.crush_limit * pieces
+    }
+  }
+}
+
+// Says that the exact load is under `shown` plus half a thousandth.
+pub spec fn is_not_understated(
+  job: Job,
+  layers: [Layer],
+  level: Int,
+  base: Rect,
+  shown: Int,
+) -> Bool {
+  every pieces: Int {
+    if pieces > 0 {
+      2 * pieces_carried(layers, level, base, pieces) * job.carton.weight < (2 * shown + 1) * pieces
     }
   }
 }

@@ -92,6 +92,44 @@ pub proof fn bearable_is_uncrushed(job: Job, layers: [Layer], level: Int, base: 
   }
 }
 
+proof fn below_shown(exact: Int, rounded: Int, pieces: Int, weight: Int, shown: Int) {
+  require pieces > 0, weight > 0, exact * parts_per_carton <= rounded * pieces
+  require 2 * rounded * weight < (2 * shown + 1) * parts_per_carton
+  claim 2 * exact * weight < (2 * shown + 1) * pieces
+
+  prove exact * parts_per_carton * weight <= rounded * pieces * weight
+  prove 2 * rounded * weight * pieces < (2 * shown + 1) * parts_per_carton * pieces
+}
+
+pub proof fn nearest_is_not_understated(
+  job: Job,
+  layers: [Layer],
+  level: Int,
+  base: Rect,
+  shown: Int,
+) {
+  require is_nearest_weight(job, load_rounded_up(layers, level, base), shown)
+  claim rules.is_not_understated(job, layers, level, base, shown)
+
+  prove every pieces: Int {
+    if pieces > 0 {
+      2 * rules.pieces_carried(layers, level, base, pieces) * job.carton.weight
+        < (2 * shown + 1) * pieces
+    }
+  } by {
+    if pieces > 0 {
+      never_underestimates(layers, level, base, pieces)
+      below_shown(
+        rules.pieces_carried(layers, level, base, pieces),
+        load_rounded_up(layers, level, base),
+        pieces,
+        job.carton.weight,
+        shown,
+      )
+    }
+  }
+}
+
 proof fn sums_by_position(layers: [Layer], level: Int, above: [Int], supports: [Int], base: Rect) {
   require level >= 0, are_loads_at(layers, level + 1, above), supports.size == above.size
   require every at in 0..supports.size {
