@@ -38,7 +38,21 @@ pub fn carton_count(layers: [Layer]) -> Int { layers.sum(layer => layer.size) }
 
 pub fn Load.count(self) -> Int { carton_count(@layers) }
 
+// These are the spec's rules, except that loads are rounded up and each layer is in order of x.
+pub spec fn is_acceptable(job: Job, layers: [Layer]) -> Bool {
+  rules.is_within_limits(job, layers)
+    and crush.are_searchable(job, layers)
+    and (every level in 0..layers.size { rules.is_sound_layer(job, layers, level) })
+    and every level in 0..layers.size {
+      every base in layers[level] {
+        crush.load_rounded_up(layers, level, base) * job.carton.weight
+          <= job.carton.crush_limit * crush.parts_per_carton
+      }
+    }
+}
+
 pub fn inspect(job: Job, take layers: List<Layer>) -> Load {
+  claim succeeds == is_acceptable(job, old layers)
   claim if succeeds { result.job == job and result.layers == old layers }
 
   if layers.size > job.layers_by_height() { fail Fault.too_tall }
@@ -63,10 +77,9 @@ pub fn inspect(job: Job, take layers: List<Layer>) -> Load {
 }
 
 fn check_placement(job: Job, layer: [Rect]) {
-  claim if succeeds { geometry.is_searchable(job, layer) }
-  claim if succeeds {
-    every base in layer { rules.is_within_overhang(job, base) }
-  }
+  claim succeeds
+    == (geometry.is_searchable(job, layer)
+      and every base in layer { rules.is_within_overhang(job, base) })
 
   carton = job.carton
   for at, base in layer {
@@ -83,7 +96,8 @@ fn check_no_overlap(layer: [Rect]) {
     every j in i..layer.size { layer[i].x <= layer[j].x }
   }
 
-  claim if succeeds { rules.has_no_overlap(layer) }
+  proved require every base in layer { base.length > 0 and base.width > 0 }
+  claim succeeds == rules.has_no_overlap(layer)
 
   for at, base in layer {
     for later in at + 1..layer.size {
@@ -96,9 +110,7 @@ fn check_no_overlap(layer: [Rect]) {
 
 fn check_support(job: Job, below: [Layer], layer: [Rect]) {
   proved require below.size == 0 or geometry.is_searchable(job, below[below.size - 1])
-  claim if succeeds {
-    every base in layer { rules.is_supported(job, below, below.size, base) }
-  }
+  claim succeeds == every base in layer { rules.is_supported(job, below, below.size, base) }
 
   for base in layer {
     if not job.is_enough_support(geometry.support_on(job, below, base)) { fail Fault.unsupported }
