@@ -9,7 +9,7 @@ import ./rules
 // usual shares are exact. Any other share is rounded up, so that a load is never underestimated.
 pub const parts_per_carton = 128 * 243 * 125 * 49 * 11 * 13
 
-spec fn share_rounded_up(load: Int, contact: Int, support: Int) -> Int {
+pub spec fn share_rounded_up(load: Int, contact: Int, support: Int) -> Int {
   if support > 0 { (load * contact + support - 1).floor_div(support) } else { 0 }
 }
 

@@ -72,6 +72,10 @@ pub fn in_order(layer: [Rect]) -> Layer { layer.sorted_by(base => (base.x, base.
 // weigh down one end of the pallet.
 pub fn most_central(job: Job, layer: [Rect], count: Int) -> Layer {
   claim result.size == min(count, layer.size)
+  claim if count >= layer.size { result == layer }
+  claim every base in result { layer.has(base) }
+  claim if is_searchable(job, layer) { is_searchable(job, result) }
+  claim if rules.has_no_overlap(layer) { rules.has_no_overlap(result) }
 
   if count >= layer.size { return copy layer }
   by_distance = layer.sorted_by(base => {

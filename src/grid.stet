@@ -1,8 +1,10 @@
 // Plain grids, whose cartons all face one way and stand in columns. The best one is the load that
 // the search has to beat.
-part proofs/grid
+part proofs/grid, proofs/grid_validity
 
+import ./crush
 import ./geometry { Layer, Rect }
+import ./inspection
 import ./job { Job, Length }
 import ./rules
 
@@ -18,9 +20,25 @@ pub fn Grid.size(self) -> Int { @columns * @rows }
 
 // Returns the grid's cartons with its first corner at (x, y).
 pub fn Grid.bases_at(self, x: Int, y: Int) -> Layer {
+  claim if @columns >= 0 and @rows >= 0 { result.size == @columns * @rows }
+  claim every base in result { is_inside(self, x, y, base) }
+  claim is_in_rows(result)
+
   var layer = List<Rect>()
   for column in 0..@columns {
+    invariant if @rows >= 0 { layer.size == column * @rows }
+    invariant is_in_rows(layer)
+    invariant every base in layer {
+      is_inside(self, x, y, base) and base.x + @length <= x + column * @length
+    }
+
     for row in 0..@rows {
+      invariant if @rows >= 0 { layer.size == column * @rows + row }
+      invariant is_in_rows(layer)
+      invariant every base in layer {
+        is_inside(self, x, y, base) and comes_before(base, x + column * @length, y + row * @width)
+      }
+
       layer.push(Rect {
         x: x + column * @length,
         y: y + row * @width,
@@ -34,10 +52,23 @@ pub fn Grid.bases_at(self, x: Int, y: Int) -> Layer {
 }
 
 pub fn Grid.centered(self, job: Job) -> Layer {
-  @bases_at(
-    (job.pallet.length - @columns * @length).floor_div(2),
-    (job.pallet.width - @rows * @width).floor_div(2),
-  )
+  claim if can_stand(job, self) {
+    result.size == @columns * @rows and is_bottom_layer(job, result)
+  }
+
+  x = (job.pallet.length - @columns * @length).floor_div(2)
+  y = (job.pallet.width - @rows * @width).floor_div(2)
+  layer = @bases_at(x, y)
+  prove if can_stand(job, self) {
+    every base in layer { stands_on_deck(job, base) }
+  } by {
+    prove every base in layer { stands_on_deck(job, base) } by {
+      centered_carton_stands(job, self, x, y, base)
+    }
+  }
+
+  proof rows_do_not_overlap(layer)
+  layer
 }
 
 // Returns how much of an end carton's side is on the deck when a line of cartons is centered on
@@ -52,11 +83,16 @@ fn end_contact(job: Job, deck_side: Length, side: Length, count: Int) -> Int {
 // Returns the grid facing this way that has the most cartons, which may be none. A carton has to
 // touch the deck, so a line has at most two more than fit with no overhang.
 fn largest_facing(job: Job, length: Length, width: Length) -> Grid {
+  proved require rules.is_carton(job, Rect { x: 0, y: 0, length, width })
   claim covers_all(job, length, width, result.columns * result.rows)
+  claim is_empty_or_can_stand(job, result)
 
   var best = Grid { length, width, columns: 0, rows: 0 }
   for extra_columns in 0..3 {
+    invariant is_empty_or_can_stand(job, best)
+
     for extra_rows in 0..3 {
+      invariant is_empty_or_can_stand(job, best)
       invariant every c in 0..extra_columns {
         every r in 0..3 { covers(job, length, width, c, r, best.columns * best.rows) }
       }
@@ -81,6 +117,7 @@ fn largest_facing(job: Job, length: Length, width: Length) -> Grid {
 fn largest(job: Job) -> Grid {
   claim covers_all(job, job.carton.length, job.carton.width, result.columns * result.rows)
   claim covers_all(job, job.carton.width, job.carton.length, result.columns * result.rows)
+  claim is_empty_or_can_stand(job, result)
 
   straight = largest_facing(job, job.carton.length, job.carton.width)
   turned = largest_facing(job, job.carton.width, job.carton.length)
@@ -95,6 +132,7 @@ pub fn column_height(job: Job) -> Int {
 // Returns how many cartons the best valid plain grid holds.
 pub fn best_count(job: Job) -> Int {
   claim rules.is_no_fewer_than_any_grid(job, result)
+  claim result == min(largest(job).size() * column_height(job), job.cartons_by_weight())
 
   size = largest(job).size()
   count = Int(min(i128(size) * column_height(job), i128(job.cartons_by_weight())))
@@ -111,6 +149,10 @@ pub fn best_count(job: Job) -> Int {
 // be laid out by the billion, only for a few to be kept.
 fn Grid.shrunk_to(self, count: Int) -> Grid {
   require count > 0
+  proved require @columns > 0, @rows > 0
+  claim result.length == @length and result.width == @width
+  claim 0 < result.columns <= @columns and 0 < result.rows <= @rows
+  claim result.columns * result.rows >= min(count, @columns * @rows)
 
   side = (count - 1).isqrt() + 1
   columns = min(@columns, max(side, count.ceil_div(@rows)))
@@ -120,18 +162,31 @@ fn Grid.shrunk_to(self, count: Int) -> Grid {
 // Returns the layers of the best valid plain grid.
 pub fn best_stack(job: Job) -> List<Layer> {
   claim rules.is_no_fewer_than_any_grid(job, rules.total_cartons(result))
+  claim inspection.is_acceptable(job, result)
+  claim rules.total_cartons(result) == best_count(job)
 
   var layers = List<Layer>(), left = best_count(job)
   spec wanted = left
   if left == 0 { return layers }
-  layer = largest(job).shrunk_to(left).centered(job)
+  whole = largest(job)
+  grid = whole.shrunk_to(left)
+  proof smaller_grid_stands(job, whole, grid)
+  layer = grid.centered(job)
+  proof has_enough_room(wanted, whole.columns * whole.rows, layer.size, column_height(job))
   while left > 0 {
     invariant rules.total_cartons(layers) + left == wanted
+    invariant left >= 0 and layers.size <= column_height(job)
+    invariant left <= (column_height(job) - layers.size) * layer.size
+    invariant is_in_columns(job, layers, layer)
+    invariant if left > 0 {
+      every each in layers { each == layer }
+    }
 
     count = min(left, layer.size)
     layers.push(geometry.most_central(job, layer, count))
     left -= count
   }
 
+  proof columns_are_acceptable(job, layers, layer)
   layers
 }

@@ -28,7 +28,10 @@ pub fn best_load(job: Job) -> Load {
   claim result.job == job
   claim rules.is_no_fewer_than_any_grid(job, rules.total_cartons(result.layers))
 
-  plain = inspection.inspect(job, grid.best_stack(job)) catch _ { panic("a plain grid is valid") }
+  plain = inspection.inspect(job, grid.best_stack(job)) catch _ {
+    prove false  // No job gets here, since the best plain grid always passes.
+    panic("a plain grid is valid")
+  }
 
   // One carton in the middle of the deck is a plain grid, so if there's none, nothing fits.
   if plain.count() == 0 { return plain }
