@@ -163,6 +163,8 @@ fn Grid.shrunk_to(self, count: Int) -> Grid {
 pub fn best_stack(job: Job) -> List<Layer> {
   claim rules.is_no_fewer_than_any_grid(job, rules.total_cartons(result))
   claim inspection.is_acceptable(job, result)
+  claim never panics
+  claim terminates
   claim rules.total_cartons(result) == best_count(job)
 
   var layers = List<Layer>(), left = best_count(job)
@@ -182,6 +184,7 @@ pub fn best_stack(job: Job) -> List<Layer> {
       every each in layers { each == layer }
     }
 
+    prove every base in layer { is_near_center(job, base) }
     count = min(left, layer.size)
     layers.push(geometry.most_central(job, layer, count))
     left -= count

@@ -63,6 +63,12 @@ spec fn stands_on_deck(job: Job, base: Rect) -> Bool {
     and rules.is_required_share(job, rules.area_on_deck(job, base))
 }
 
+// Within these bounds, the square of a carton's distance from the deck's center can't overflow.
+spec fn is_near_center(job: Job, base: Rect) -> Bool {
+  -400_000_000 <= 2 * base.x + base.length - job.pallet.length <= 400_000_000
+    and -400_000_000 <= 2 * base.y + base.width - job.pallet.width <= 400_000_000
+}
+
 // No carton in a centered line is worse off than the one at its end.
 proof fn end_is_worst(job: Job, deck_side: Length, side: Length, count: Int, start: Int) {
   spec first = (deck_side - count * side).floor_div(2)
