@@ -1,7 +1,9 @@
 // Says which of two safe stacks is the better one.
+import ./crush
 import ./geometry { Layer, Rect }
 import ./inspection { carton_count }
 import ./job { Job }
+import ./rules
 
 // Stacks are compared by each field in turn, and more is better.
 pub data Merit {
@@ -14,9 +16,24 @@ pub data Merit {
 
 pub Merit is Ordered
 
+pub spec fn Merit.measures(self, job: Job, layers: [Layer]) -> Bool {
+  @count == rules.total_cartons(layers)
+    and @lowness == -layers.size
+    and @tidiness == -rules.most_overhang(job, layers)
+    and @fullness == rules.cartons_below_top(layers)
+    and @interlock == rules.bridging_cartons(layers)
+}
+
 pub fn Merit.of(job: Job, layers: [Layer]) -> Merit {
+  claim if crush.are_searchable(job, layers) { result.measures(job, layers) }
+
   var fullness = 0, interlock = 0
   for level in 1..layers.size {
+    invariant fullness == rules.cartons_below_top(layers[..min(level, layers.size)])
+    invariant if crush.are_searchable(job, layers) {
+      interlock == rules.bridging_cartons(layers[..min(level, layers.size)])
+    }
+
     below = layers[level - 1]
     fullness += below.size
     interlock += layers[level].count(base => supporter_count(job, below, base) >= 2)
@@ -32,6 +49,8 @@ pub fn Merit.of(job: Job, layers: [Layer]) -> Merit {
 }
 
 fn supporter_count(job: Job, below: [Rect], base: Rect) -> Int {
+  claim if geometry.is_searchable(job, below) { result == rules.supporter_count(below, base) }
+
   (first, end) = geometry.nearby(job, below, base)
   below[first..end].count(other => geometry.contact_area(base, other) > 0)
 }

@@ -132,6 +132,37 @@ pub spec fn is_not_understated(
   }
 }
 
+pub spec fn cartons_below_top(layers: [Layer]) -> Int {
+  if layers.size == 0 { 0 } else { total_cartons(layers[..layers.size - 1]) }
+}
+
+pub spec fn supporter_count(below: [Rect], base: Rect) -> Int {
+  below.count(other => shared_area(base, other) > 0)
+}
+
+// Returns how many cartons rest on two or more others.
+pub spec fn bridging_cartons(layers: [Layer]) -> Int {
+  if layers.size < 2 { return 0 }
+  below = layers[layers.size - 2]
+  bridging_cartons(layers[..layers.size - 1])
+    + layers[layers.size - 1].count(base => supporter_count(below, base) >= 2)
+}
+
+// Says that the stack `a` wins over `b`, by the order in NOTES.md.
+pub spec fn is_better(job: Job, a: [Layer], b: [Layer]) -> Bool {
+  if total_cartons(a) != total_cartons(b) {
+    total_cartons(a) > total_cartons(b)
+  } else if a.size != b.size {
+    a.size < b.size
+  } else if most_overhang(job, a) != most_overhang(job, b) {
+    most_overhang(job, a) < most_overhang(job, b)
+  } else if cartons_below_top(a) != cartons_below_top(b) {
+    cartons_below_top(a) > cartons_below_top(b)
+  } else {
+    bridging_cartons(a) > bridging_cartons(b)
+  }
+}
+
 // Cartons that all face one way, in rows and columns whose first corner is at (x, y), and stacked
 // straight up. Only `count` of the places need be filled.
 pub spec data PlainGrid {

@@ -22,6 +22,7 @@ const topped_bottoms = 8
 
 type Search { job: Job, best: Load, best_merit: Merit, effort_left: Int = 0 }
   claim @best.job == @job
+  claim @best_merit.measures(@job, @best.layers)
   claim rules.is_no_fewer_than_any_grid(@job, rules.total_cartons(@best.layers))
 
 pub fn best_load(job: Job) -> Load {
@@ -125,8 +126,16 @@ fn Search.try_each<T>(edit self, choices: [T], build: fn(T) -> List<Layer>) {
 // Keeps the stack if it's the best so far and is safe. If it's rejected, it may pass with fewer
 // layers.
 fn Search.offer(edit self, layers: [Layer]) {
+  claim @best == old @best or rules.is_better(@job, @best.layers, (old @best).layers)
+  claim if inspection.is_acceptable(@job, layers) and layers.size > 0 {
+    not rules.is_better(@job, layers, @best.layers)
+  }
+
   @effort_left -= effort_to_inspect(@job, layers)
   for height in reverse 1..=layers.size {
+    invariant @best == old @best
+    invariant height == layers.size or not inspection.is_acceptable(@job, layers)
+
     if carton_count(layers[..height]) < @best.count() { return }
     @effort_left -= effort_to_inspect(@job, layers[..height])
     merit = Merit.of(@job, layers[..height])

@@ -51,6 +51,21 @@ test "the overhang isn't used when it gains nothing" {
   expect geometry.most_overhang(job, best_load(job).layers) == 0
 }
 
+// The plain grid needs three layers of at most nine.
+test "a denser pattern that saves a layer wins, though it gains no carton" {
+  var job = job_for(400, 300)
+  job.pallet.weight_limit = 200
+  expect grid.best_count(job) == 20
+  expect best_load(job).layers.map(layer => layer.size) == [10, 10]
+}
+
+test "the lower layer is filled before the top one" {
+  var job = job_for(400, 300)
+  job.pallet.weight_limit = 150
+  expect grid.best_stack(job).map(layer => layer.size) == [9, 6]
+  expect best_load(job).layers.map(layer => layer.size) == [10, 5]
+}
+
 test "layers interlock when that costs no carton, even at exactly the crush limit" {
   var job = job_for(400, 300)
   job.carton.crush_limit = 30

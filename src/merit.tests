@@ -1,0 +1,16 @@
+import ./samples { roomy_job, straight }
+
+fn row(xs: [Int]) -> Layer { xs.map(x => straight(x, 0)) }
+
+// In each pair the first stack wins by one rule, and would lose by the next.
+test "each rule outranks those after it" {
+  (better, worse): (List<List<Int>>, List<List<Int>>) = each(
+    ([[-1], [-1], [-1], [-1]], [[0, 4], [2]]),  // more cartons
+    ([[-1, 3, 7]], [[0, 4], [2]]),              // fewer layers
+    ([[0, 4], [0, 4]], [[-1, 3, 7], [1]]),      // less overhang
+    ([[0, 4, 8], [0]], [[0, 4], [2, 6]]),       // fuller lower layers
+    ([[0, 4], [2]], [[0, 4], [0]]),             // more cartons that bridge
+  )
+  expect Merit.of(roomy_job(), better.map(xs => row(xs)))
+    > Merit.of(roomy_job(), worse.map(xs => row(xs)))
+}
