@@ -211,6 +211,11 @@ test "so do those of a real pallet" (real: RealJob) with scenarios {
   check_output(real.job())
 }
 
+test "so do those of a job with very large numbers" (small: SmallJob) with scenarios {
+  set_time_limit(120s)
+  check_output(small.magnified())
+}
+
 // The upper layer is the lower one's mirror image. Its corner cartons have 45 of their 330 over a
 // gap, so they're 86.363% supported.
 test "the README's example has uneven support and loads" with scenarios {

@@ -63,6 +63,31 @@ pub fn SmallJob.job(self) -> Job {
   }
 }
 
+// Returns the same job in units so small that its numbers are near the ends of their ranges.
+pub fn SmallJob.magnified(self) -> Job {
+  (by_length, by_weight) = (2_000_003, 999_007)
+  Job { carton, pallet, overhang, min_support } = @job()
+  Job {
+    carton: Carton {
+      length: carton.length * by_length,
+      width: carton.width * by_length,
+      height: carton.height * by_length,
+      weight: carton.weight * by_weight,
+      crush_limit: carton.crush_limit * by_weight,
+    },
+    pallet: Pallet {
+      length: pallet.length * by_length,
+      width: pallet.width * by_length,
+      height_limit: pallet.height_limit * by_length,
+      weight_limit: pallet.weight_limit * by_weight,
+      deck_height: pallet.deck_height * by_length,
+      weight: pallet.weight * by_weight,
+    },
+    overhang: overhang * by_length,
+    min_support,
+  }
+}
+
 // A generated job with the sizes of a real pallet. It's made from a seed, since generated numbers
 // lean toward the ends of their ranges, and real cartons don't.
 pub data RealJob { seed: u64 }
