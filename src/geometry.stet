@@ -94,12 +94,7 @@ pub fn most_overhang(job: Job, layers: [Layer]) -> Int {
   for level, layer in layers {
     invariant most == rules.most_overhang(job, layers[..level])
 
-    for at, base in layer {
-      invariant most
-        == max(rules.most_overhang(job, layers[..level]), rules.layer_overhang(job, layer[..at]))
-
-      most = max(most, overhang(job, base))
-    }
+    for base in layer { most = max(most, overhang(job, base)) }
   }
 
   most

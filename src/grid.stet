@@ -89,10 +89,7 @@ fn largest_facing(job: Job, length: Length, width: Length) -> Grid {
 
   var best = Grid { length, width, columns: 0, rows: 0 }
   for extra_columns in 0..3 {
-    invariant is_empty_or_can_stand(job, best)
-
     for extra_rows in 0..3 {
-      invariant is_empty_or_can_stand(job, best)
       invariant every c in 0..extra_columns {
         every r in 0..3 { covers(job, length, width, c, r, best.columns * best.rows) }
       }

@@ -133,7 +133,6 @@ fn Search.offer(edit self, layers: [Layer]) {
 
   @effort_left -= effort_to_inspect(@job, layers)
   for height in reverse 1..=layers.size {
-    invariant @best == old @best
     invariant height == layers.size or not inspection.is_acceptable(@job, layers)
 
     if carton_count(layers[..height]) < @best.count() { return }

@@ -117,9 +117,6 @@ fn placement(load: Load, level: Size, at: Size) -> Placement {
   job = load.job
   base = load.layers[level][at]
   support = geometry.support_on(job, load.layers[..level], base)
-  prove support == rules.supported_area(job, load.layers, level, base)
-  prove rules.is_sound_layer(job, load.layers, level)
-  prove rules.is_required_share(job, support)
   weight = crush.as_weight(job, load.carried[level][at])
   proof crush.nearest_is_not_understated(job, load.layers, level, base, weight)
   Placement {

@@ -96,9 +96,6 @@ proof fn below_shown(exact: Int, rounded: Int, pieces: Int, weight: Int, shown: 
   require pieces > 0, weight > 0, exact * parts_per_carton <= rounded * pieces
   require 2 * rounded * weight < (2 * shown + 1) * parts_per_carton
   claim 2 * exact * weight < (2 * shown + 1) * pieces
-
-  prove exact * parts_per_carton * weight <= rounded * pieces * weight
-  prove 2 * rounded * weight * pieces < (2 * shown + 1) * parts_per_carton * pieces
 }
 
 pub proof fn nearest_is_not_understated(

@@ -69,6 +69,8 @@ proof fn layer_is_covered(
   prove rules.is_place_supported(job, grid, column, row)
   spec along_x = rules.part_on_deck(grid.x + column * length, length, deck.length)
   spec along_y = rules.part_on_deck(grid.y + row * width, width, deck.width)
+
+  // Centering the grid helps its worse end, along x and along y.
   centering_is_best(job, grid.x, length, grid.columns, deck.length)
   centering_is_best(job, grid.y, width, grid.rows, deck.width)
   spec columns = max(grid.columns, deck.length / length)

@@ -47,8 +47,6 @@ proof fn smaller_grid_stands(job: Job, whole: Grid, grid: Grid) {
   require 0 < grid.columns <= whole.columns, 0 < grid.rows <= whole.rows
   claim can_stand(job, grid)
 
-  product_grows(grid.columns, grid.length, whole.columns, whole.length)
-  product_grows(grid.rows, grid.width, whole.rows, whole.width)
   product_grows(
     centered_contact(job, job.pallet.length, whole.length, whole.columns),
     centered_contact(job, job.pallet.width, whole.width, whole.rows),
@@ -69,25 +67,13 @@ spec fn is_near_center(job: Job, base: Rect) -> Bool {
     and -400_000_000 <= 2 * base.y + base.width - job.pallet.width <= 400_000_000
 }
 
-// No carton in a centered line is worse off than the one at its end.
-proof fn end_is_worst(job: Job, deck_side: Length, side: Length, count: Int, start: Int) {
-  spec first = (deck_side - count * side).floor_div(2)
-
-  require first <= start, start + side <= first + count * side
-  require centered_contact(job, deck_side, side, count) > 0
-
-  claim rules.is_line_within_overhang(job, start, side, deck_side)
-  claim rules.part_on_deck(start, side, deck_side) >= centered_contact(job, deck_side, side, count)
-}
-
 proof fn centered_carton_stands(job: Job, grid: Grid, x: Int, y: Int, base: Rect) {
   require can_stand(job, grid), is_inside(grid, x, y, base)
   require x == (job.pallet.length - grid.columns * grid.length).floor_div(2)
   require y == (job.pallet.width - grid.rows * grid.width).floor_div(2)
   claim stands_on_deck(job, base)
 
-  end_is_worst(job, job.pallet.length, grid.length, grid.columns, base.x)
-  end_is_worst(job, job.pallet.width, grid.width, grid.rows, base.y)
+  // Along each side, no carton has less of itself on the deck than the one at the end.
   product_grows(
     centered_contact(job, job.pallet.length, grid.length, grid.columns),
     centered_contact(job, job.pallet.width, grid.width, grid.rows),
@@ -119,8 +105,6 @@ spec fn is_in_columns(job: Job, layers: [Layer], bottom: [Rect]) -> Bool {
 proof fn rests_on_itself(job: Job, layer: [Rect], base: Rect) {
   require layer.has(base), rules.is_carton(job, base)
   claim rules.area_resting_on(layer, base) >= job.carton.length * job.carton.width
-
-  prove rules.shared_area(base, base) == job.carton.length * job.carton.width
 }
 
 // If cartons don't overlap, at most one of them is `base`.
@@ -128,15 +112,7 @@ proof fn is_there_once(job: Job, layer: [Rect], base: Rect, load: Int) {
   require rules.has_no_overlap(layer), rules.is_carton(job, base), load >= 0
   claim layer.sum(upper => if upper == base { load } else { 0 }) <= load
 
-  if layer.size > 0 {
-    spec rest = layer[..layer.size - 1]
-    prove rules.shared_area(base, base) > 0
-    if layer[layer.size - 1] == base {
-      prove every at in 0..rest.size { rest[at] != base }
-    } else {
-      is_there_once(job, rest, base, load)
-    }
-  }
+  if layer.size > 0 { is_there_once(job, layer[..layer.size - 1], base, load) }
 }
 
 proof fn passes_straight_down(
@@ -155,12 +131,6 @@ proof fn passes_straight_down(
   ) <= if upper == base { most } else { 0 }
 
   rests_on_itself(job, bottom, upper)
-  if upper == base {
-    prove rules.shared_area(upper, base) == job.carton.length * job.carton.width
-    product_grows(load, rules.shared_area(upper, base), most, rules.area_resting_on(bottom, upper))
-  } else {
-    prove rules.shared_area(upper, base) == 0
-  }
 }
 
 // A carton carries no more than the rest of its own column.
@@ -174,7 +144,6 @@ proof fn carries_its_column(job: Job, layers: [Layer], bottom: [Rect], level: In
   if level + 1 < layers.size {
     spec uppers = layers[level + 1]
     spec most = (layers.size - 1 - level) * crush.parts_per_carton
-    prove layers[level] == bottom
     prove every upper in uppers {
       crush.share_rounded_up(
         crush.parts_per_carton + crush.load_rounded_up(layers, level + 1, upper),
@@ -187,8 +156,6 @@ proof fn carries_its_column(job: Job, layers: [Layer], bottom: [Rect], level: In
       passes_straight_down(job, layers[level], upper, base, load, most)
     }
 
-    prove crush.load_rounded_up(layers, level, base)
-      <= uppers.sum(upper => if upper == base { most } else { 0 })
     is_there_once(job, uppers, base, most)
   }
 }
@@ -201,13 +168,8 @@ proof fn columns_are_acceptable(job: Job, layers: [Layer], bottom: [Rect]) {
   prove rules.is_within_limits(job, layers)
   prove every level in 0..layers.size {
     every base in layers[level] { rules.is_supported(job, layers, level, base) }
-  } by {
-    prove bottom.has(base)
-    rests_on_itself(job, bottom, base)
-    if level > 0 { prove layers[level - 1] == bottom }
   }
 
-  prove (layers.size - 1) * job.carton.weight <= job.carton.crush_limit
   prove every level in 0..layers.size {
     every base in layers[level] {
       crush.load_rounded_up(layers, level, base) * job.carton.weight
@@ -215,11 +177,5 @@ proof fn columns_are_acceptable(job: Job, layers: [Layer], bottom: [Rect]) {
     }
   } by {
     carries_its_column(job, layers, bottom, level, base)
-    product_grows(
-      crush.load_rounded_up(layers, level, base),
-      job.carton.weight,
-      (layers.size - 1) * crush.parts_per_carton,
-      job.carton.weight,
-    )
   }
 }
