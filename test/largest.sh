@@ -3,10 +3,14 @@
 set -eu
 
 # Checks that the load has at least the given number of cartons, and that the last one is listed.
+# Each job takes seconds, so it's stopped after a minute of processor time.
 expect_at_least() {
   least=$1
   shift
-  "$PROGRAM" --pallet 1200x1000 --max-height 1800 --weight 1 --max-weight 1000000 "$@" > out
+  (
+    ulimit -t 60
+    "$PROGRAM" --pallet 1200x1000 --max-height 1800 --weight 1 --max-weight 1000000 "$@" > out
+  ) || { echo "$*: failed, or took over a minute"; exit 1; }
   count=$(head -n 1 out | cut -d ' ' -f 1 | tr -d ,)
   last=$(tail -n 1 out | awk '{ print $1 }')
   if [ "$count" -lt "$least" ] || [ "$last" != "$count" ]; then
@@ -19,6 +23,10 @@ expect_at_least() {
 expect_at_least 1000000 --carton 10x10x10 --crush 1000
 expect_at_least 1000000 --carton 1.1x1x1000 --crush 1000
 expect_at_least 1000000 --carton 400x300x0.01 --crush 1000000
+
+# Sheets whose upper layers hold more than the deck does, so the full height would crush them.
+expect_at_least 72000 --carton 300x300x0.05 --crush 36000 --pallet 500x300 --overhang 200 \
+  --support 50
 
 # Close to the largest layer that's searched. Its best plain grid holds 891,684.
 expect_at_least 891685 --carton 9.7x7.1x20 --crush 50.5 --overhang 10
