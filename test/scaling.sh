@@ -1,0 +1,25 @@
+#!/bin/sh
+# Checks that the time of the built program, $PROGRAM, depends on how many cartons a load has, and
+# not on its shape. Each job takes a few seconds, and would take minutes if any part of the program
+# grew with the square of its size.
+set -eu
+
+slow_jobs=0
+
+expect_quick() {
+  if ! (ulimit -t 30; "$PROGRAM" --weight 1 --max-weight 300000 --json "$@" > /dev/null); then
+    echo "$*: failed, or took over 30 seconds of processor time"
+    slow_jobs=$((slow_jobs + 1))
+  fi
+}
+
+# Tens of thousands of layers, which end at the height limit or at the crush limit.
+for shape in "300x300x0.05 --pallet 500x300 --support 50" \
+  "445x330x0.05 --pallet 1200x800 --support 70" \
+  "410x250x0.05 --pallet 800x600 --support 60"; do
+  for crush in 1000000 25000 25000.5; do
+    expect_quick --carton $shape --overhang 200 --max-height 1800 --crush $crush
+  done
+done
+
+[ $slow_jobs = 0 ]
