@@ -124,25 +124,37 @@ fn Search.try_each<T>(edit self, choices: [T], build: fn(T) -> List<Layer>) {
 }
 
 // Keeps the stack if it's the best so far and is safe. If it's rejected, it may pass with fewer
-// layers.
+// layers. Taking one off never adds to a load, so the most that pass can be found by halving.
 fn Search.offer(edit self, layers: [Layer]) {
   claim @best == old @best or rules.is_better(@job, @best.layers, (old @best).layers)
-  claim if inspection.is_acceptable(@job, layers) and layers.size > 0 {
+  claim if inspection.is_acceptable(@job, layers) {
     not rules.is_better(@job, layers, @best.layers)
   }
 
   @effort_left -= effort_to_inspect(@job, layers)
-  for height in reverse 1..=layers.size {
-    invariant height == layers.size or not inspection.is_acceptable(@job, layers)
-
-    if carton_count(layers[..height]) < @best.count() { return }
-    @effort_left -= effort_to_inspect(@job, layers[..height])
-    merit = Merit.of(@job, layers[..height])
-    if merit <= @best_merit { return }
-    @best = inspection.inspect(@job, copy layers[..height]) catch _ { continue }
-    @best_merit = merit
-    return
+  if @settle(layers) { return }
+  var settled = 0, rejected = layers.size
+  while rejected - settled > 1 {
+    height = (settled + rejected) / 2
+    if @settle(layers[..height]) { settled = height } else { rejected = height }
   }
+}
+
+// Keeps the stack if it's the best so far. Returns false if it would have been, but isn't safe.
+fn Search.settle(edit self, layers: [Layer]) -> Bool {
+  claim @job == old @job
+  claim @best == old @best or rules.is_better(@job, @best.layers, (old @best).layers)
+  claim if inspection.is_acceptable(@job, layers) {
+    result and not rules.is_better(@job, layers, @best.layers)
+  }
+
+  if carton_count(layers) < @best.count() { return true }
+  @effort_left -= effort_to_inspect(@job, layers)
+  merit = Merit.of(@job, layers)
+  if merit <= @best_merit { return true }
+  @best = inspection.inspect(@job, copy layers) catch _ { return false }
+  @best_merit = merit
+  true
 }
 
 // Each carton is compared with those in a strip of its layer that's two long sides across.

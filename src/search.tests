@@ -110,6 +110,18 @@ test "a denser stack is rejected if it crushes a carton" {
   expect best_load(job).count() == 12
 }
 
+test "a stack that's too tall for its cartons is kept at the greatest height that's safe" {
+  var job = job_for(400, 300)
+  job.pallet.height_limit = 5000
+  pattern = patterns.candidates(job)[0]
+  safe_height = each(1..=9)
+  job.carton.crush_limit = 10 * (safe_height - 1)
+  plain = inspection.inspect(job, grid.best_stack(job))
+  var search = Search { job, best_merit: Merit.of(job, plain.layers), best: plain }
+  search.offer(List.filled(safe_height + each(0..=9), pattern))
+  expect search.best.layers == List.filled(safe_height, pattern)
+}
+
 test "a partial top layer stops at the weight limit" {
   var job = job_for(400, 500)
   job.carton.crush_limit = 15
