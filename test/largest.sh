@@ -24,6 +24,10 @@ expect_at_least 1000000 --carton 10x10x10 --crush 1000
 expect_at_least 1000000 --carton 1.1x1x1000 --crush 1000
 expect_at_least 1000000 --carton 400x300x0.01 --crush 1000000
 
+# The same in one long row across the deck, and in thin cartons that stand side by side.
+expect_at_least 1000000 --carton 1x0.1x1000 --crush 1000 --pallet 1x100000
+expect_at_least 1000000 --carton 1000x0.01x200 --crush 1000
+
 # Sheets whose upper layers hold more than the deck does, so the full height would crush them.
 expect_at_least 72000 --carton 300x300x0.05 --crush 36000 --pallet 500x300 --overhang 200 \
   --support 50
