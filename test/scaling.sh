@@ -22,4 +22,11 @@ for shape in "300x300x0.05 --pallet 500x300 --support 50" \
   done
 done
 
+# Two layers of 150,000, with square and thin cartons on square and narrow decks, each both ways.
+for shape in "1x1 400x375" "1x1 2x75000" "1x1 75000x2" \
+  "400x0.01 1200x500" "400x0.01 500x1200" "0.01x400 1200x500" "0.01x400 500x1200"; do
+  set -- $shape
+  expect_quick --carton "$1x100" --pallet "$2" --max-height 200 --crush 1
+done
+
 [ $slow_jobs = 0 ]
