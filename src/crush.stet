@@ -1,6 +1,7 @@
 // Works out the weight that rests on each carton.
 part proofs/crush
 
+import ./contacts { Index }
 import ./geometry { Layer, Rect }
 import ./job { Job }
 import ./rules
@@ -60,10 +61,11 @@ fn pass_down(job: Job, layers: [Layer], level: Size, above: [Int]) -> List<Int> 
 
   lower = layers[level]
   upper = layers[level + 1]
-  supports = upper.map(base => geometry.area_on(job, lower, base))
+  supports = contacts.supports(job, layers[..=level], upper)
+  index = Index(upper)
   var carried = List<Int>()
   for base in lower {
-    load = load_from(job, upper, above, supports, base)
+    load = load_from(index, above, supports, base)
     proof sums_by_position(layers, level, above, supports, base)
     carried.push(load)
   }
@@ -84,29 +86,26 @@ spec fn share_from(upper: [Rect], carried: [Int], supports: [Int], base: Rect, a
 }
 
 // Returns the load that the cartons of `upper` put on `base`.
-fn load_from(job: Job, upper: [Rect], carried: [Int], supports: [Int], base: Rect) -> Int {
-  proved require geometry.is_searchable(job, upper),
-    carried.size == upper.size,
-    supports.size == upper.size
+fn load_from(upper: Index, carried: [Int], supports: [Int], base: Rect) -> Int {
+  proved require carried.size == upper.layer.size, supports.size == upper.layer.size
   claim result
-    == range_list(0, upper.size).sum(at => share_from(upper, carried, supports, base, at))
+    == range_list(0, carried.size).sum(at => share_from(upper.layer, carried, supports, base, at))
 
-  (first, end) = geometry.nearby(job, upper, base)
-  prove every at in 0..upper.size {
-    first <= at < end or share_from(upper, carried, supports, base, at) == 0
-  }
-
+  touched = upper.touching(base)
   var load = 0
-  for at in first..end {
+  for done, at in touched {
     invariant load
-      == range_list(0, at).sum(done => share_from(upper, carried, supports, base, done))
+      == touched[..done].sum(each => share_from(upper.layer, carried, supports, base, each))
 
-    contact = geometry.contact_area(upper[at], base)
-    if contact > 0 {
-      load += share(parts_per_carton + carried[at], contact, supports[at])
-    }
+    contact = geometry.contact_area(upper.layer[at], base)
+    load += share(parts_per_carton + carried[at], contact, supports[at])
   }
 
+  proof contacts.only_touching_count(
+    upper.layer,
+    base,
+    at => share_from(upper.layer, carried, supports, base, at),
+  )
   load
 }
 

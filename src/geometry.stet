@@ -14,6 +14,13 @@ pub fn deck(job: Job) -> Rect {
   Rect { x: 0, y: 0, length: job.pallet.length, width: job.pallet.width }
 }
 
+pub fn touches(a: Rect, b: Rect) -> Bool {
+  claim result == (rules.shared_area(a, b) > 0)
+
+  max(a.x, b.x) < min(a.x + a.length, b.x + b.length)
+    and max(a.y, b.y) < min(a.y + a.width, b.y + b.width)
+}
+
 pub fn contact_area(a: Rect, b: Rect) -> Int {
   claim result == rules.shared_area(a, b)
 
@@ -30,40 +37,10 @@ pub fn overhang(job: Job, base: Rect) -> Int {
   max(max(along_x, along_y), 0)
 }
 
-// What `nearby` needs of a layer, in order to miss nothing.
 pub spec fn is_searchable(job: Job, layer: [Rect]) -> Bool {
   (every base in layer { rules.is_carton(job, base) }) and every i in 0..layer.size {
     every j in i..layer.size { layer[i].x <= layer[j].x }
   }
-}
-
-// Returns the range of positions in `layer` whose cartons are near enough along x to touch `base`.
-// Looking at only these keeps a layer of thousands of cartons quick.
-pub fn nearby(job: Job, layer: [Rect], base: Rect) -> (Size, Size) {
-  claim result.0 <= result.1 <= layer.size
-  claim if is_searchable(job, layer) {
-    every at in 0..layer.size {
-      result.0 <= at < result.1 or rules.shared_area(base, layer[at]) == 0
-    }
-  }
-
-  first = layer.partition_point(other => other.x + job.carton.long_side() <= base.x)
-  var end = first
-  while end < layer.size and layer[end].x < base.x + base.length { end += 1 }
-  (first, end)
-}
-
-// Returns how much of `base` lies on the cartons of `layer`.
-pub fn area_on(job: Job, layer: [Rect], base: Rect) -> Int {
-  claim if is_searchable(job, layer) { result == rules.area_resting_on(layer, base) }
-
-  (first, end) = nearby(job, layer, base)
-  layer[first..end].sum(other => contact_area(base, other))
-}
-
-// Returns how much of `base` is supported if it's put on top of these layers.
-pub fn support_on(job: Job, layers: [Layer], base: Rect) -> Int {
-  if layers.last() is some(top) { area_on(job, top, base) } else { contact_area(base, deck(job)) }
 }
 
 pub fn in_order(layer: [Rect]) -> Layer { layer.sorted_by(base => (base.x, base.y)) }
@@ -98,9 +75,4 @@ pub fn most_overhang(job: Job, layers: [Layer]) -> Int {
   }
 
   most
-}
-
-// Returns the cartons of `pattern` that have enough support on top of these layers.
-pub fn supported(job: Job, layers: [Layer], pattern: [Rect]) -> Layer {
-  pattern.filter(base => job.is_enough_support(support_on(job, layers, base)))
 }

@@ -1,5 +1,6 @@
 // The one judge of whether a stack is safe. The search only proposes stacks, and only a Load, which
 // nothing but `inspect` can make, is ever reported.
+import ./contacts { Index }
 import ./crush
 import ./geometry { Layer, Rect }
 import ./job { Job }
@@ -92,27 +93,18 @@ fn check_placement(job: Job, layer: [Rect]) {
 }
 
 fn check_no_overlap(layer: [Rect]) {
-  proved require every i in 0..layer.size {
-    every j in i..layer.size { layer[i].x <= layer[j].x }
-  }
-
-  proved require every base in layer { base.length > 0 and base.width > 0 }
   claim succeeds == rules.has_no_overlap(layer)
 
+  index = Index(layer)
   for at, base in layer {
-    for later in at + 1..layer.size {
-      other = layer[later]
-      if other.x >= base.x + base.length { break }
-      if other.y < base.y + base.width and base.y < other.y + other.width { fail Fault.overlap }
-    }
+    if index.touching(base).any(other => other > at) { fail Fault.overlap }
   }
 }
 
 fn check_support(job: Job, below: [Layer], layer: [Rect]) {
-  proved require below.size == 0 or geometry.is_searchable(job, below[below.size - 1])
   claim succeeds == every base in layer { rules.is_supported(job, below, below.size, base) }
 
-  for base in layer {
-    if not job.is_enough_support(geometry.support_on(job, below, base)) { fail Fault.unsupported }
+  for area in contacts.supports(job, below, layer) {
+    if not job.is_enough_support(area) { fail Fault.unsupported }
   }
 }

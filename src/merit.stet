@@ -1,4 +1,5 @@
 // Says which of two safe stacks is the better one.
+import ./contacts { Index }
 import ./crush
 import ./geometry { Layer, Rect }
 import ./inspection { carton_count }
@@ -34,9 +35,9 @@ pub fn Merit.of(job: Job, layers: [Layer]) -> Merit {
       interlock == rules.bridging_cartons(layers[..min(level, layers.size)])
     }
 
-    below = layers[level - 1]
-    fullness += below.size
-    interlock += layers[level].count(base => supporter_count(job, below, base) >= 2)
+    below = Index(layers[level - 1])
+    fullness += below.layer.size
+    interlock += layers[level].count(base => supporter_count(below, base) >= 2)
   }
 
   Merit {
@@ -48,9 +49,8 @@ pub fn Merit.of(job: Job, layers: [Layer]) -> Merit {
   }
 }
 
-fn supporter_count(job: Job, below: [Rect], base: Rect) -> Int {
-  claim if geometry.is_searchable(job, below) { result == rules.supporter_count(below, base) }
+fn supporter_count(below: Index, base: Rect) -> Int {
+  claim result == rules.supporter_count(below.layer, base)
 
-  (first, end) = geometry.nearby(job, below, base)
-  below[first..end].count(other => geometry.contact_area(base, other) > 0)
+  below.touching(base).size
 }

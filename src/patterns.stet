@@ -1,6 +1,7 @@
 // The layers that stacks are made from. With overhang, a layer that's too wide for the deck to
 // support may still rest on another, so layers of several sizes are planned.
 import ./axis
+import ./contacts
 import ./geometry { Layer, Rect }
 import ./job { Job, whole_base }
 import ./planner { Planner }
@@ -28,7 +29,7 @@ pub fn candidates(job: Job) -> List<Layer> {
     }
   }
 
-  found.keys().sorted_by(layer => -geometry.supported(job, [], layer).size)
+  found.keys().sorted_by(layer => -contacts.supported(job, [], layer).size)
 }
 
 // Returns how far past each edge it's worth planning, which is as far as a carton on the deck can

@@ -45,6 +45,17 @@ pub spec fn has_no_overlap(layer: [Rect]) -> Bool {
   }
 }
 
+// Returns the positions of the cartons that share some area with `base`.
+pub spec fn touching(layer: [Rect], base: Rect) -> [Int] {
+  claim every at in result { 0 <= at < layer.size }
+  claim every at in 0..layer.size { result.has(at) == (shared_area(base, layer[at]) > 0) }
+  claim result.size == supporter_count(layer, base)
+
+  last = layer.last() else return []
+  earlier = touching(layer[..layer.size - 1], base)
+  if shared_area(base, last) > 0 { earlier + [layer.size - 1] } else { earlier }
+}
+
 pub spec fn area_resting_on(layer: [Rect], base: Rect) -> Int {
   layer.sum(other => shared_area(base, other))
 }

@@ -157,7 +157,7 @@ fn Search.settle(edit self, layers: [Layer]) -> Bool {
   true
 }
 
-// Each carton is compared with those in a strip of its layer that's two long sides across.
+// A carton can only touch those in a strip of a layer that's two long sides across.
 fn effort_to_inspect(job: Job, layers: [Layer]) -> Int {
   layers.sum(layer => {
     in_strip = min(layer.size, layer.size * 2 * job.carton.long_side() / job.pallet.length)

@@ -1,5 +1,6 @@
 // Piles patterns into stacks. Each stack keeps to the support, height and weight rules, and it's
 // left to the caller to see whether it crushes a carton.
+import ./contacts
 import ./geometry { Layer }
 import ./grid
 import ./job { Job }
@@ -19,7 +20,7 @@ fn pile(job: Job, next: fn([Layer]) -> Layer) -> List<Layer> {
 }
 
 pub fn columns(job: Job, pattern: Layer) -> List<Layer> {
-  bottom = geometry.supported(job, [], pattern)
+  bottom = contacts.supported(job, [], pattern)
   pile(job, _ => bottom)
 }
 
@@ -27,7 +28,7 @@ pub fn columns(job: Job, pattern: Layer) -> List<Layer> {
 pub fn alternating(job: Job, first: Layer, second: Layer) -> List<Layer> {
   pile(
     job,
-    below => geometry.supported(job, below, if below.size % 2 == 0 { first } else { second }),
+    below => contacts.supported(job, below, if below.size % 2 == 0 { first } else { second }),
   )
 }
 
@@ -35,11 +36,11 @@ pub fn alternating(job: Job, first: Layer, second: Layer) -> List<Layer> {
 // denser, the stack goes on in columns.
 pub fn widening(job: Job, bottom: Layer, uppers: [Layer]) -> List<Layer> {
   pile(job, below => {
-    var best: Layer = below.last() else return geometry.supported(job, [], bottom)
+    var best: Layer = below.last() else return contacts.supported(job, [], bottom)
     if below.size >= 2 and below[below.size - 2].size == best.size { return best }
     for pattern in uppers {
       if pattern.size <= best.size { continue }
-      layer = geometry.supported(job, below, pattern)
+      layer = contacts.supported(job, below, pattern)
       if layer.size > best.size { best = layer }
     }
 

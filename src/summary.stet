@@ -1,5 +1,6 @@
 // The facts about a load that are reported, in the user's units.
 import json { Json }
+import ./contacts
 import ./crush
 import ./geometry { Layer }
 import ./grid
@@ -92,6 +93,7 @@ fn placements(load: Load) -> List<Placement> {
       lists_layer(cartons, rules.total_cartons(load.layers[..done]), load.job, load.layers, done)
     }
 
+    supports = contacts.supports(load.job, load.layers[..level], layer)
     spec first = cartons.size
     spec before = cartons
     for at in 0..layer.size {
@@ -100,14 +102,17 @@ fn placements(load: Load) -> List<Placement> {
         describes(cartons[first + done], load.job, load.layers, level, done)
       }
 
-      cartons.push(placement(load, level, at))
+      cartons.push(placement(load, level, at, supports[at]))
     }
   }
 
   cartons
 }
 
-fn placement(load: Load, level: Size, at: Size) -> Placement {
+fn placement(load: Load, level: Size, at: Size, support: Int) -> Placement {
+  proved require level < load.layers.size and at < load.layers[level].size
+  proved require support
+    == rules.supported_area(load.job, load.layers, level, load.layers[level][at])
   claim describes(result, load.job, load.layers, level, at)
 
   // Rounding never makes a safe carton look unsafe.
@@ -116,7 +121,6 @@ fn placement(load: Load, level: Size, at: Size) -> Placement {
 
   job = load.job
   base = load.layers[level][at]
-  support = geometry.support_on(job, load.layers[..level], base)
   weight = crush.as_weight(job, load.carried[level][at])
   proof crush.nearest_is_not_understated(job, load.layers, level, base, weight)
   Placement {

@@ -1,9 +1,13 @@
 // Adds a partial layer to a load. When the crush limit isn't a whole number of cartons, columns
 // have strength to spare, and a carton that straddles several of them can use it.
+import ./contacts { Index }
 import ./crush
 import ./geometry { Layer, Rect }
 import ./inspection { Load }
 import ./job { Job }
+
+// About how many cartons are looked at to find a base's contacts in a large layer.
+const effort_per_lookup = 12
 
 // Returns `layer` moved by half a carton in each of the ways that make it straddle its own seams.
 pub fn straddling(job: Job, layer: Layer) -> List<Layer> {
@@ -21,11 +25,12 @@ pub fn straddling(job: Job, layer: Layer) -> List<Layer> {
 pub fn partial_layer(load: Load, pattern: Layer, edit effort_left: Int) -> Layer {
   job = load.job
   spare_count = job.cartons_by_weight() - load.count()
+  indexes = load.layers.map(layer => Index(layer))
   var carried = copy load.carried, layer = List<Rect>()
-  for base in geometry.supported(job, load.layers, pattern) {
+  for base in contacts.supported(job, load.layers, pattern) {
     if layer.size == spare_count or effort_left <= 0 { break }
     if geometry.overhang(job, base) > job.overhang { continue }
-    additions = added_loads(job, load.layers, carried, base, edit effort_left) else continue
+    additions = added_loads(job, indexes, carried, base, edit effort_left) else continue
     for added in additions { carried[added.level][added.at] += added.load }
     layer.push(base)
   }
@@ -39,23 +44,22 @@ data Addition { level: Size, at: Size, load: Int }
 // if that crushes one.
 fn added_loads(
   job: Job,
-  layers: [Layer],
+  layers: [Index],
   carried: [List<Int>],
   top: Rect,
   edit effort_left: Int,
 ) -> List<Addition>? {
   var additions = List<Addition>(), falling: List<(Rect, Int)> = [(top, crush.parts_per_carton)]
-  for level, layer in reverse layers {
+  for level, index in reverse layers {
+    layer = index.layer
     var received = Map<Size, Int>()
     for (base, load) in falling {
-      support = geometry.area_on(job, layer, base)
-      (first, end) = geometry.nearby(job, layer, base)
-      effort_left -= end - first
-      for at in first..end {
+      touched = index.touching(base)
+      support = touched.sum(at => geometry.contact_area(base, layer[at]))
+      effort_left -= touched.size + min(layer.size / 2, effort_per_lookup)
+      for at in touched {
         contact = geometry.contact_area(base, layer[at])
-        if contact > 0 {
-          received.get_or_insert(at, 0) += crush.share(load, contact, support)
-        }
+        received.get_or_insert(at, 0) += crush.share(load, contact, support)
       }
     }
 
