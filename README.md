@@ -54,7 +54,7 @@ The first four are checked on every call. What's proved is that the check lets n
 
 **These are proved too:**
 - The best plain grid always passes the check, and laying it out always ends and never panics.
-- The check accepts every safe stack whose layers are in order of x, unless rounding its shares up takes a load over the crush limit.
+- The check accepts every safe stack, unless rounding its shares up takes a load over the crush limit.
 - The list that the table and the JSON are made from has each checked carton once, with its layer, position and size, and its support rounded down. Its load is the one that was checked, to the nearest 0.001, so the exact load is less than 0.0005 above it.
 - The count, height, weight, most overhang, least support and greatest load are worked out rightly. Putting them and the list into text is only tested.
 - When the search weighs a stack against its best so far, it keeps the better one by the order in NOTES.md, if that passes the check. Which stacks it tries is only tested.

@@ -34,13 +34,8 @@ pub spec fn are_loads_at(layers: [Layer], level: Int, carried: [Int]) -> Bool {
   }
 }
 
-pub spec fn are_searchable(job: Job, layers: [Layer]) -> Bool {
-  every level in 0..layers.size { geometry.is_searchable(job, layers[level]) }
-}
-
 // Returns the load on each carton, in the same order as `layers`. Every carton has to be supported.
 pub fn loads(job: Job, layers: [Layer]) -> List<List<Int>> {
-  proved require are_searchable(job, layers)
   claim result.size == layers.size
   claim every level in 0..layers.size { are_loads_at(layers, level, result[level]) }
 
@@ -56,7 +51,7 @@ pub fn loads(job: Job, layers: [Layer]) -> List<List<Int>> {
 
 // Returns the load on each carton at `level`, given the load on each carton of the layer above.
 fn pass_down(job: Job, layers: [Layer], level: Size, above: [Int]) -> List<Int> {
-  proved require are_searchable(job, layers), are_loads_at(layers, level + 1, above)
+  proved require are_loads_at(layers, level + 1, above)
   claim are_loads_at(layers, level, result)
 
   lower = layers[level]

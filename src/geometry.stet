@@ -5,7 +5,7 @@ import ./rules
 
 pub data Rect { x: Int, y: Int, length: Int, width: Int }
 
-// The bases of one layer's cartons, in order of x.
+// The bases of one layer's cartons. The search keeps them in order of x and then y.
 pub type Layer = List<Rect>
 
 pub fn Rect.moved(self, dx: Int, dy: Int) -> Rect { Rect { ..self, x: @x + dx, y: @y + dy } }
@@ -37,12 +37,6 @@ pub fn overhang(job: Job, base: Rect) -> Int {
   max(max(along_x, along_y), 0)
 }
 
-pub spec fn is_searchable(job: Job, layer: [Rect]) -> Bool {
-  (every base in layer { rules.is_carton(job, base) }) and every i in 0..layer.size {
-    every j in i..layer.size { layer[i].x <= layer[j].x }
-  }
-}
-
 pub fn in_order(layer: [Rect]) -> Layer { layer.sorted_by(base => (base.x, base.y)) }
 
 // Returns the `count` cartons that are nearest the deck's center, so that a partial layer doesn't
@@ -51,7 +45,6 @@ pub fn most_central(job: Job, layer: [Rect], count: Int) -> Layer {
   claim result.size == min(count, layer.size)
   claim if count >= layer.size { result == layer }
   claim every base in result { layer.has(base) }
-  claim if is_searchable(job, layer) { is_searchable(job, result) }
   claim if rules.has_no_overlap(layer) { rules.has_no_overlap(result) }
 
   if count >= layer.size { return copy layer }

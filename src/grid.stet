@@ -176,7 +176,7 @@ pub fn best_stack(job: Job) -> List<Layer> {
     invariant rules.total_cartons(layers) + left == wanted
     invariant left >= 0 and layers.size <= column_height(job)
     invariant left <= (column_height(job) - layers.size) * layer.size
-    invariant is_in_columns(job, layers, layer)
+    invariant is_in_columns(layers, layer)
     invariant if left > 0 {
       every each in layers { each == layer }
     }

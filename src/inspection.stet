@@ -6,15 +6,7 @@ import ./geometry { Layer, Rect }
 import ./job { Job }
 import ./rules
 
-pub type Fault =
-  | too_tall
-  | too_heavy
-  | wrong_size
-  | out_of_order
-  | overlap
-  | overhang
-  | unsupported
-  | crushed
+pub type Fault = too_tall | too_heavy | wrong_size | overlap | overhang | unsupported | crushed
 
 pub type Load {
   pub readonly job: Job,
@@ -26,7 +18,6 @@ pub type Load {
   claim every level in 0..@layers.size {
     every base in @layers[level] { rules.is_uncrushed(@job, @layers, level, base) }
   }
-  claim crush.are_searchable(@job, @layers)
   claim @carried.size == @layers.size
     and every level in 0..@layers.size { crush.are_loads_at(@layers, level, @carried[level]) }
   claim every layer in @carried {
@@ -39,10 +30,9 @@ pub fn carton_count(layers: [Layer]) -> Int { layers.sum(layer => layer.size) }
 
 pub fn Load.count(self) -> Int { carton_count(@layers) }
 
-// These are the spec's rules, except that loads are rounded up and each layer is in order of x.
+// These are the spec's rules, except that loads are rounded up.
 pub spec fn is_acceptable(job: Job, layers: [Layer]) -> Bool {
   rules.is_within_limits(job, layers)
-    and crush.are_searchable(job, layers)
     and (every level in 0..layers.size { rules.is_sound_layer(job, layers, level) })
     and every level in 0..layers.size {
       every base in layers[level] {
@@ -59,8 +49,6 @@ pub fn inspect(job: Job, take layers: List<Layer>) -> Load {
   if layers.size > job.layers_by_height() { fail Fault.too_tall }
   if carton_count(layers) > job.cartons_by_weight() { fail Fault.too_heavy }
   for level, layer in layers {
-    invariant every done in 0..level { geometry.is_searchable(job, layers[done]) }
-
     check_placement(job, layer)
     check_no_overlap(layer)
     check_support(job, layers[..level], layer)
@@ -78,16 +66,15 @@ pub fn inspect(job: Job, take layers: List<Layer>) -> Load {
 }
 
 fn check_placement(job: Job, layer: [Rect]) {
-  claim succeeds
-    == (geometry.is_searchable(job, layer)
-      and every base in layer { rules.is_within_overhang(job, base) })
+  claim succeeds == every base in layer {
+    rules.is_carton(job, base) and rules.is_within_overhang(job, base)
+  }
 
   carton = job.carton
-  for at, base in layer {
+  for base in layer {
     is_straight = base.length == carton.length and base.width == carton.width
     is_turned = base.length == carton.width and base.width == carton.length
     if not (is_straight or is_turned) { fail Fault.wrong_size }
-    if at > 0 and layer[at - 1].x > base.x { fail Fault.out_of_order }
     if geometry.overhang(job, base) > job.overhang { fail Fault.overhang }
   }
 }

@@ -8,10 +8,11 @@ test "cartons may touch but not overlap" {
   expect inspect(job, [[straight(0, 0), straight(0, 0)]]) fails Fault.overlap
 }
 
-test "a layer holds the job's cartons, in order of x" {
+test "a layer holds the job's cartons, in any order" {
   job = roomy_job()
   expect inspect(job, [[Rect { x: 0, y: 0, length: 2, width: 2 }]]) fails Fault.wrong_size
-  expect inspect(job, [[straight(4, 0), straight(0, 0)]]) fails Fault.out_of_order
+  expect inspect(job, [[straight(4, 0), straight(0, 0)]]).count() == 2
+  expect inspect(job, [[straight(0, 0), straight(8, 0), straight(3, 0)]]) fails Fault.overlap
 }
 
 test "the overhang limit holds on each side" {
@@ -91,7 +92,7 @@ test "accepts just what the model does" (small: samples.SmallJob, drops: List<Dr
     var trial = layers
     if drop.starts_layer or trial.is_empty() { trial.push([]) }
     edit top = trial[trial.size - 1]
-    top = geometry.in_order(top + [Rect { x: drop.x, y: drop.y, length, width }])
+    top.push(Rect { x: drop.x, y: drop.y, length, width })
     is_accepted = (inspect(job, trial).count() > 0) catch _ { false }
     expect is_accepted == model.is_valid(job, trial)
     if is_accepted { layers = trial }

@@ -1,6 +1,5 @@
 // Says which of two safe stacks is the better one.
 import ./contacts { Index }
-import ./crush
 import ./geometry { Layer, Rect }
 import ./inspection { carton_count }
 import ./job { Job }
@@ -26,14 +25,12 @@ pub spec fn Merit.measures(self, job: Job, layers: [Layer]) -> Bool {
 }
 
 pub fn Merit.of(job: Job, layers: [Layer]) -> Merit {
-  claim if crush.are_searchable(job, layers) { result.measures(job, layers) }
+  claim result.measures(job, layers)
 
   var fullness = 0, interlock = 0
   for level in 1..layers.size {
     invariant fullness == rules.cartons_below_top(layers[..min(level, layers.size)])
-    invariant if crush.are_searchable(job, layers) {
-      interlock == rules.bridging_cartons(layers[..min(level, layers.size)])
-    }
+    invariant interlock == rules.bridging_cartons(layers[..min(level, layers.size)])
 
     below = Index(layers[level - 1])
     fullness += below.layer.size

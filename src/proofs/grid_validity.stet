@@ -83,9 +83,7 @@ proof fn centered_carton_stands(job: Job, grid: Grid, x: Int, y: Int, base: Rect
 }
 
 spec fn is_bottom_layer(job: Job, layer: [Rect]) -> Bool {
-  geometry.is_searchable(job, layer)
-    and rules.has_no_overlap(layer)
-    and every base in layer { stands_on_deck(job, base) }
+  rules.has_no_overlap(layer) and every base in layer { stands_on_deck(job, base) }
 }
 
 proof fn has_enough_room(count: Int, whole_size: Int, size: Int, height: Int) {
@@ -94,11 +92,9 @@ proof fn has_enough_room(count: Int, whole_size: Int, size: Int, height: Int) {
 }
 
 // Says that each layer is `bottom`, except that the top one may be only some of it.
-spec fn is_in_columns(job: Job, layers: [Layer], bottom: [Rect]) -> Bool {
+spec fn is_in_columns(layers: [Layer], bottom: [Rect]) -> Bool {
   (every level in 0..layers.size - 1 { layers[level] == bottom }) and every layer in layers {
-    geometry.is_searchable(job, layer)
-      and rules.has_no_overlap(layer)
-      and every base in layer { bottom.has(base) }
+    rules.has_no_overlap(layer) and every base in layer { bottom.has(base) }
   }
 }
 
@@ -135,7 +131,7 @@ proof fn passes_straight_down(
 
 // A carton carries no more than the rest of its own column.
 proof fn carries_its_column(job: Job, layers: [Layer], bottom: [Rect], level: Int, base: Rect) {
-  require is_bottom_layer(job, bottom), is_in_columns(job, layers, bottom)
+  require is_bottom_layer(job, bottom), is_in_columns(layers, bottom)
   require 0 <= level < layers.size, bottom.has(base)
   decreases layers.size - level
   claim crush.load_rounded_up(layers, level, base)
@@ -161,7 +157,7 @@ proof fn carries_its_column(job: Job, layers: [Layer], bottom: [Rect], level: In
 }
 
 proof fn columns_are_acceptable(job: Job, layers: [Layer], bottom: [Rect]) {
-  require is_bottom_layer(job, bottom), is_in_columns(job, layers, bottom)
+  require is_bottom_layer(job, bottom), is_in_columns(layers, bottom)
   require layers.size <= column_height(job), rules.total_cartons(layers) <= job.cartons_by_weight()
   claim inspection.is_acceptable(job, layers)
 
