@@ -6,7 +6,15 @@ import ./geometry { Layer, Rect }
 import ./job { Job }
 import ./rules
 
-pub type Fault = too_tall | too_heavy | wrong_size | overlap | overhang | unsupported | crushed
+pub type Fault =
+  | too_tall
+  | too_heavy
+  | empty_layer
+  | wrong_size
+  | overlap
+  | overhang
+  | unsupported
+  | crushed
 
 pub type Load {
   pub readonly job: Job,
@@ -14,6 +22,7 @@ pub type Load {
   pub readonly carried: List<List<Int>>,  // the load on each carton, as `crush.loads` gives it
 }
   claim rules.is_within_limits(@job, @layers)
+  claim every layer in @layers { layer.size > 0 }  // An empty one would add to the printed height.
   claim every level in 0..@layers.size { rules.is_sound_layer(@job, @layers, level) }
   claim every level in 0..@layers.size {
     every base in @layers[level] { rules.is_uncrushed(@job, @layers, level, base) }
@@ -33,6 +42,7 @@ pub fn Load.count(self) -> Int { carton_count(@layers) }
 // These are the spec's rules, except that loads are rounded up.
 pub spec fn is_acceptable(job: Job, layers: [Layer]) -> Bool {
   rules.is_within_limits(job, layers)
+    and (every layer in layers { layer.size > 0 })
     and (every level in 0..layers.size { rules.is_sound_layer(job, layers, level) })
     and every level in 0..layers.size {
       every base in layers[level] {
@@ -48,6 +58,7 @@ pub fn inspect(job: Job, take layers: List<Layer>) -> Load {
 
   if layers.size > job.layers_by_height() { fail Fault.too_tall }
   if carton_count(layers) > job.cartons_by_weight() { fail Fault.too_heavy }
+  if layers.any(layer => layer.is_empty()) { fail Fault.empty_layer }
   for level, layer in layers {
     check_placement(job, layer)
     check_no_overlap(layer)

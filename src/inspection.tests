@@ -38,7 +38,11 @@ test "support adds up over the cartons below" {
 test "no carton floats, even if no support is required" {
   job = Job { ..roomy_job(), min_support: 0 }
   expect inspect(job, [[straight(0, 0)], [straight(4, 0)]]) fails Fault.unsupported
-  expect inspect(job, [[], [straight(0, 0)]]) fails Fault.unsupported
+}
+
+test "no layer is empty, under a carton or on top" {
+  expect inspect(roomy_job(), [[], [straight(0, 0)]]) fails Fault.empty_layer
+  expect inspect(roomy_job(), [[straight(0, 0)], []]) fails Fault.empty_layer
 }
 
 test "the limits count the pallet's own height and weight" {

@@ -119,6 +119,7 @@ pub fn is_valid(job: Job, layers: [Layer]) -> Bool {
   if pallet.weight + count * job.carton.weight > pallet.weight_limit { return false }
   var below: Layer = [Rect { x: 0, y: 0, length: pallet.length, width: pallet.width }]
   for layer in layers {
+    if layer.is_empty() { return false }
     if not layer.all(base => is_placed_well(job, layer, below, base)) { return false }
     below = layer
   }

@@ -7,7 +7,7 @@ fn densest(job: Job) -> Int {
   planner = Planner(job.carton, [job.pallet.length], [job.pallet.width])
   var most = 0
   for layer in planner.layouts(geometry.deck(job)) {
-    expect model.is_valid(job, [layer])
+    expect layer.is_empty() or model.is_valid(job, [layer])  // It's empty if no carton fits.
     most = max(most, layer.size)
   }
 

@@ -94,7 +94,7 @@ proof fn has_enough_room(count: Int, whole_size: Int, size: Int, height: Int) {
 // Says that each layer is `bottom`, except that the top one may be only some of it.
 spec fn is_in_columns(layers: [Layer], bottom: [Rect]) -> Bool {
   (every level in 0..layers.size - 1 { layers[level] == bottom }) and every layer in layers {
-    rules.has_no_overlap(layer) and every base in layer { bottom.has(base) }
+    layer.size > 0 and rules.has_no_overlap(layer) and every base in layer { bottom.has(base) }
   }
 }
 
