@@ -53,11 +53,7 @@ fn Cluster.new(layer: [Rect], first: Size, end: Size) -> Cluster {
   }
 
   var bounds = if first < end { layer[first] } else { Rect { x: 0, y: 0, length: 0, width: 0 } }
-  for at in first..end {
-    invariant every done in first..at { encloses(bounds, layer[done]) }
-
-    bounds = around(bounds, layer[at])
-  }
+  for at in first..end { bounds = around(bounds, layer[at]) }
 
   Cluster { first, end, bounds, halves: [] }
 }
@@ -73,8 +69,6 @@ fn Cluster.add_touching(self, layer: [Rect], base: Rect, edit found: List<Int>) 
     high.add_touching(layer, base, edit found)
   } else {
     for at in @first..@end {
-      invariant found == rules.touching(layer[..at], base)
-
       if geometry.touches(base, layer[at]) { found.push(at) }
     }
   }

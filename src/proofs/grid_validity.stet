@@ -162,6 +162,8 @@ proof fn columns_are_acceptable(job: Job, layers: [Layer], bottom: [Rect]) {
   claim inspection.is_acceptable(job, layers)
 
   prove rules.is_within_limits(job, layers)
+
+  // Each carton stands on the deck or on its twin, and carries only its own column.
   prove every level in 0..layers.size {
     every base in layers[level] { rules.is_supported(job, layers, level, base) }
   }
