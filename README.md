@@ -38,14 +38,14 @@ x runs along the pallet's length and y along its width, from one corner of the d
 
 Use one unit for all lengths and one for all weights, such as mm and kg, or inches and pounds. A number may have three decimal places. Lengths go up to 100,000 and weights up to 10,000,000.
 
-It exits with 0 if it found a load, 1 if not even one carton fits, 2 for a wrong option, 3 if the output couldn't be written, and 141 if its reader went away, as after `| head`. An ordinary job takes under a second, and a million cartons take several seconds and about 200 MB.
+It exits with 0 if it found a load, 1 if not even one carton fits, 2 for a wrong option, 3 if the output couldn't be written, and 141 if its reader went away, as after `| head`. An ordinary job takes under a second, and a million cartons take several seconds and about 200 MB. The time also grows with the number of contacts, so it can be minutes if very thin cartons cross, each resting on thousands of others.
 
 ## What's proved, and what's tested
 src/rules.stet states the rules. The proofs cover any job, but only calls that return.
 
 **Every load that the search returns is proved to keep these rules:**
 - No two cartons in a layer overlap, and none sticks out by more than the overhang.
-- Every carton rests on the deck or on the layer below, with at least the required share of its base.
+- No layer is empty. Every carton rests on the deck or on the layer below, with at least the required share of its base.
 - No carton's exact load is over the crush limit, with weight passed down by contact area.
 - The load is within the height and weight limits.
 - It holds no fewer cartons than any valid plain grid, facing either way and placed anywhere in steps of 0.001. A grid counts if all of its places, filled or not, keep the overhang and support rules.
@@ -57,12 +57,13 @@ The first four are checked on every call. What's proved is that the check lets n
 - The check accepts every safe stack, unless rounding its shares up takes a load over the crush limit.
 - The list that the table and the JSON are made from has each checked carton once, with its layer, position and size, and its support rounded down. Its load is the one that was checked, to the nearest 0.001, so the exact load is less than 0.0005 above it.
 - The count, height, weight, most overhang, least support and greatest load are worked out rightly. Putting them and the list into text is only tested.
-- When the search weighs a stack against its best so far, it keeps the better one by the order in NOTES.md, if that passes the check. Which stacks it tries is only tested.
+- When the search weighs a stack against its best so far, it keeps the better one by the order in NOTES.md, if that passes the check. Which stacks it tries is only tested, and so is keeping the safe part of one that's too tall.
 - Once it has a load to print, it exits with 0 if all of the text was written, and with 3 if the write failed.
 
 **These are only tested,** mostly against a plain model that uses exact fractions. The generated jobs have tiny sizes, the sizes of real pallets, and very large numbers.
-- Reading the options, and saying why no carton fits.
+- Reading the options, searching for the job that they describe and printing that load, or saying why no carton fits.
 - The text of the report and the JSON. Every figure is worked out again from the printed positions, and the drawings are read back and compared with the cartons.
 - That a printed load is above the exact one by no more than NOTES.md allows, and that the count given for the best plain grid isn't too high.
 - How dense the layers are. On small decks they match a search of every guillotine cut, and on six hard pinwheel decks they hold the most that's possible.
+- That tall, narrow and thin-carton jobs take seconds. Nothing about time is proved.
 - That the check, the search and the printing finish without a panic, up to a million cartons. Overflow is checked at run time, so it would stop the program and not give a wrong answer. Nothing caps the count, so a job of far more cartons can run out of memory.
