@@ -79,11 +79,28 @@ test "one crushed carton rejects the stack, even above the bottom layer" {
   expect inspect(job, layers).count() == 5
 }
 
+// The top carton's weight is split 15 to 8, and all of it comes together again at the bottom.
+test "shares that don't come out even are refused at exactly the crush limit, but not under it" {
+  var job = Job { ..roomy_job(), overhang: 1, min_support: 0 }
+  job.carton.length = 5
+  job.carton.width = 5
+  job.carton.crush_limit = 30
+  square = Rect { x: 0, y: 0, length: 5, width: 5 }
+  layers: List<Layer> = [[square.moved(1, 0)], [square, square.moved(5, -1)], [square.moved(2, 0)]]
+  expect model.is_valid(job, layers)
+  expect inspect(job, layers) fails Fault.crushed
+  job.carton.crush_limit = 31
+  expect inspect(job, layers).count() == 4
+}
+
 type Place = Int where -2 <= it <= 10
 data Drop { x: Place, y: Place, is_turned: Bool, starts_layer: Bool }
 
 // Keeps each carton that the model accepts, so that the stacks grow and stay near the limits.
-test "accepts just what the model does" (small: samples.SmallJob, drops: List<Drop>) {
+test "accepts just what the model does, with shares rounded up" (
+  small: samples.SmallJob,
+  drops: List<Drop>,
+) {
   job = small.job()
   var layers = List<Layer>()
   for drop in drops {
@@ -98,7 +115,9 @@ test "accepts just what the model does" (small: samples.SmallJob, drops: List<Dr
     edit top = trial[trial.size - 1]
     top.push(Rect { x: drop.x, y: drop.y, length, width })
     is_accepted = (inspect(job, trial).count() > 0) catch _ { false }
-    expect is_accepted == model.is_valid(job, trial)
+    expect is_accepted
+      == (model.is_valid(job, trial)
+        and not model.crushes_when_rounded_up(job, trial, crush.parts_per_carton))
     if is_accepted { layers = trial }
   }
 }

@@ -71,6 +71,23 @@ fn crushes_a_carton(job: Job, layers: [Layer]) -> Bool {
   exact_loads(job, layers).any(layer => layer.any(load => load.exceeds(job.carton.crush_limit)))
 }
 
+// Returns whether a carton is over its limit if each share is rounded up to a whole part, of which
+// a carton weighs `parts`. Every carton has to be supported.
+pub fn crushes_when_rounded_up(job: Job, layers: [Layer], parts: Int) -> Bool {
+  var carried = layers.map(layer => layer.map(_ => 0))
+  for level in reverse 1..layers.size {
+    for at, upper in layers[level] {
+      passed = carried[level][at] + parts
+      support = layers[level - 1].sum(lower => shared_area(upper, lower))
+      for under, lower in layers[level - 1] {
+        carried[level - 1][under] += (passed * shared_area(upper, lower)).ceil_div(support)
+      }
+    }
+  }
+
+  carried.any(layer => layer.any(load => load * job.carton.weight > job.carton.crush_limit * parts))
+}
+
 // Returns the least and the most that may be printed as each carton's load. They only differ if the
 // ten-billionth of a carton that NOTES.md allows at each contact can change the rounding.
 pub fn printed_loads(job: Job, layers: [Layer]) -> List<(Int, Int)> {
