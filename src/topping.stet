@@ -25,12 +25,17 @@ pub fn straddling(job: Job, layer: Layer) -> List<Layer> {
 pub fn partial_layer(load: Load, pattern: Layer, edit effort_left: Int) -> Layer {
   job = load.job
   spare_count = job.cartons_by_weight() - load.count()
-  indexes = load.layers.map(layer => Index(layer))
+  bases = contacts.supported(job, load.layers, pattern)
+  var joints = List.filled_by(load.layers.size, level => {
+    upper: [Rect] = if level + 1 < load.layers.size { load.layers[level + 1] } else { bases }
+    Joint(load.layers[level], upper)
+  })
+
   var carried = copy load.carried, layer = List<Rect>()
-  for base in contacts.supported(job, load.layers, pattern) {
+  for at, base in bases {
     if layer.size == spare_count or effort_left <= 0 { break }
     if geometry.overhang(job, base) > job.overhang { continue }
-    additions = added_loads(job, indexes, carried, base, edit effort_left) else continue
+    additions = added_loads(job, edit joints, carried, at, edit effort_left) else continue
     for added in additions { carried[added.level][added.at] += added.load }
     layer.push(base)
   }
@@ -40,36 +45,72 @@ pub fn partial_layer(load: Load, pattern: Layer, edit effort_left: Int) -> Layer
 
 data Addition { level: Size, at: Size, load: Int }
 
-// Follows the weight of one more carton down through just the cartons that it reaches. Returns none
-// if that crushes one.
+// Follows the weight of one more carton, which is at `top` in its layer, down through just the
+// cartons that it reaches. Returns none if that crushes one.
 fn added_loads(
   job: Job,
-  layers: [Index],
+  edit joints: List<Joint>,
   carried: [List<Int>],
-  top: Rect,
+  top: Size,
   edit effort_left: Int,
 ) -> List<Addition>? {
-  var additions = List<Addition>(), falling: List<(Rect, Int)> = [(top, crush.parts_per_carton)]
-  for level, index in reverse layers {
-    layer = index.layer
-    var received = Map<Size, Int>()
-    for (base, load) in falling {
-      touched = index.touching(base)
-      support = touched.sum(at => geometry.contact_area(base, layer[at]))
-      effort_left -= touched.size + min(layer.size / 2, effort_per_lookup)
-      for at in touched {
-        contact = geometry.contact_area(base, layer[at])
-        received.get_or_insert(at, 0) += crush.share(load, contact, support)
-      }
-    }
+  var additions = List<Addition>(), reached = List<Size>()
+  var falling: List<(Size, Int)> = [(top, crush.parts_per_carton)]
+  for level in reverse 0..joints.size {
+    edit joint = joints[level]
+    for (at, load) in falling { joint.pass_down(at, load, edit reached, edit effort_left) }
 
     falling.clear()
-    for at, load in received {
+    for at in reached { falling.push((at, replace(edit joint.received[at], 0))) }
+    reached.clear()
+    for (at, load) in falling {
       if not crush.is_bearable(job, carried[level][at] + load) { return none }
       additions.push(Addition { level, at, load })
-      falling.push((layer[at], load))
     }
   }
 
   additions
+}
+
+data Contact { at: Size, area: Int }
+
+// Where one layer rests on another. The weights of many cartons pass through the same contacts, so
+// those are kept once they're found.
+type Joint {
+  lower: Index,
+  upper: [Rect],
+  contacts: List<List<Contact>>,  // for each upper carton, or empty if it hasn't been reached
+  received: List<Int>,            // what each lower carton has got of the weight being followed
+}
+
+fn Joint.new(lower: [Rect], upper: [Rect]) -> Joint {
+  Joint {
+    lower: Index(lower),
+    upper,
+    contacts: List.filled(upper.size, List<Contact>()),
+    received: List.filled(lower.size, 0),
+  }
+}
+
+// Divides a load on the upper carton `from` among its supporters, and adds those that had received
+// nothing to `reached`.
+fn Joint.pass_down(
+  edit self,
+  from: Size,
+  load: Int,
+  edit reached: List<Size>,
+  edit effort_left: Int,
+) {
+  if @contacts[from].is_empty() {
+    base = @upper[from]
+    @contacts[from] = @lower.touching(base)
+      .map(at => Contact { at, area: geometry.contact_area(base, @lower.layer[at]) })
+  }
+
+  support = @contacts[from].sum(contact => contact.area)
+  effort_left -= @contacts[from].size + min(@lower.layer.size / 2, effort_per_lookup)
+  for contact in @contacts[from] {
+    if @received[contact.at] == 0 { reached.push(contact.at) }
+    @received[contact.at] += crush.share(load, contact.area, support)
+  }
 }
