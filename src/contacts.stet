@@ -121,6 +121,34 @@ pub fn supports(job: Job, below: [Layer], layer: [Rect]) -> List<Int> {
   layer.map(base => index.area_under(base))
 }
 
+pub spec fn are_supports_at(job: Job, layers: [Layer], level: Int, areas: [Int]) -> Bool {
+  0 <= level < layers.size and areas.size == layers[level].size and every at in 0..areas.size {
+    areas[at] == rules.supported_area(job, layers, level, layers[level][at])
+  }
+}
+
+// Returns how much of each base in a stack is supported.
+pub fn stack_supports(job: Job, layers: [Layer]) -> List<List<Int>> {
+  claim result.size == layers.size
+  claim every level in 0..layers.size { are_supports_at(job, layers, level, result[level]) }
+
+  var areas = List<List<Int>>()
+  for level, layer in layers {
+    invariant areas.size == level
+    invariant every done in 0..level { are_supports_at(job, layers, done, areas[done]) }
+
+    areas.push(
+      if geometry.repeats(layers, level) {
+        areas[level - 2]
+      } else {
+        supports(job, layers[..level], layer)
+      }
+    )
+  }
+
+  areas
+}
+
 // Returns the cartons of `pattern` that have enough support on top of these layers.
 pub fn supported(job: Job, below: [Layer], pattern: [Rect]) -> Layer {
   var layer = List<Rect>()

@@ -39,24 +39,28 @@ pub fn loads(job: Job, layers: [Layer]) -> List<List<Int>> {
   claim result.size == layers.size
   claim every level in 0..layers.size { are_loads_at(layers, level, result[level]) }
 
+  supports = contacts.stack_supports(job, layers)
   var carried = layers.map(layer => List.filled(layer.size, 0))
   for level in reverse 0..max(layers.size - 1, 0) {
     invariant every done in level..layers.size { are_loads_at(layers, done, carried[done]) }
 
-    carried[level] = pass_down(job, layers, level, carried[level + 1])
+    carried[level] = pass_down(layers, level, carried[level + 1], supports[level + 1])
   }
 
   carried
 }
 
 // Returns the load on each carton at `level`, given the load on each carton of the layer above.
-fn pass_down(job: Job, layers: [Layer], level: Size, above: [Int]) -> List<Int> {
-  proved require are_loads_at(layers, level + 1, above)
+fn pass_down(layers: [Layer], level: Size, above: [Int], supports: [Int]) -> List<Int> {
+  proved require are_loads_at(layers, level + 1, above), supports.size == above.size
+  proved require every at in 0..supports.size {
+    supports[at] == rules.area_resting_on(layers[level], layers[level + 1][at])
+  }
+
   claim are_loads_at(layers, level, result)
 
   lower = layers[level]
   upper = layers[level + 1]
-  supports = contacts.supports(job, layers[..=level], upper)
   index = Index(upper)
   var carried = List<Int>()
   for base in lower {

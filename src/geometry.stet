@@ -37,6 +37,14 @@ pub fn overhang(job: Job, base: Rect) -> Int {
   max(max(along_x, along_y), 0)
 }
 
+// Returns whether the layer at `level` and the one under it are the same as the two under those.
+// That's so for most of a tall stack, and what's known of the lower pair is true of the upper.
+pub fn repeats(layers: [Layer], level: Int) -> Bool {
+  3 <= level < layers.size
+    and layers[level] == layers[level - 2]
+    and layers[level - 1] == layers[level - 3]
+}
+
 pub fn in_order(layer: [Rect]) -> Layer { layer.sorted_by(base => (base.x, base.y)) }
 
 // Returns the `count` cartons that are nearest the deck's center, so that a partial layer doesn't

@@ -60,6 +60,7 @@ pub fn inspect(job: Job, take layers: List<Layer>) -> Load {
   if carton_count(layers) > job.cartons_by_weight() { fail Fault.too_heavy }
   if layers.any(layer => layer.is_empty()) { fail Fault.empty_layer }
   for level, layer in layers {
+    if geometry.repeats(layers, level) { continue }
     check_placement(job, layer)
     check_no_overlap(layer)
     check_support(job, layers[..level], layer)

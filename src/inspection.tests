@@ -35,6 +35,13 @@ test "support adds up over the cartons below" {
   expect inspect(Job { ..job, min_support: 75_001 }, layers) fails Fault.unsupported
 }
 
+test "a layer that was sound lower down is checked again if it rests on a different one" {
+  job = Job { ..roomy_job(), min_support: 100_000 }
+  (pair, bridge): (Layer, Layer) = ([straight(0, 0), straight(4, 0)], [straight(2, 0)])
+  expect inspect(job, [pair, pair, pair, bridge, bridge, bridge]).count() == 9
+  expect inspect(job, [pair, pair, pair, pair, bridge, pair]) fails Fault.unsupported
+}
+
 test "no carton floats, even if no support is required" {
   job = Job { ..roomy_job(), min_support: 0 }
   expect inspect(job, [[straight(0, 0)], [straight(4, 0)]]) fails Fault.unsupported

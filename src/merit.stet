@@ -27,14 +27,23 @@ pub spec fn Merit.measures(self, job: Job, layers: [Layer]) -> Bool {
 pub fn Merit.of(job: Job, layers: [Layer]) -> Merit {
   claim result.measures(job, layers)
 
-  var fullness = 0, interlock = 0
+  var fullness = 0, interlock = 0, bridging = List.filled(layers.size, 0)
   for level in 1..layers.size {
     invariant fullness == rules.cartons_below_top(layers[..min(level, layers.size)])
     invariant interlock == rules.bridging_cartons(layers[..min(level, layers.size)])
+    invariant every done in 1..min(level, layers.size) {
+      bridging[done]
+        == layers[done].count(base => rules.supporter_count(layers[done - 1], base) >= 2)
+    }
 
-    below = Index(layers[level - 1])
-    fullness += below.layer.size
-    interlock += layers[level].count(base => supporter_count(below, base) >= 2)
+    bridging[level] = if geometry.repeats(layers, level) {
+      bridging[level - 2]
+    } else {
+      bridging_count(layers[level - 1], layers[level])
+    }
+
+    fullness += layers[level - 1].size
+    interlock += bridging[level]
   }
 
   Merit {
@@ -44,6 +53,13 @@ pub fn Merit.of(job: Job, layers: [Layer]) -> Merit {
     fullness,
     interlock,
   }
+}
+
+fn bridging_count(lower: [Rect], upper: [Rect]) -> Int {
+  claim result == upper.count(base => rules.supporter_count(lower, base) >= 2)
+
+  below = Index(lower)
+  upper.count(base => supporter_count(below, base) >= 2)
 }
 
 fn supporter_count(below: Index, base: Rect) -> Int {

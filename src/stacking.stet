@@ -26,10 +26,10 @@ pub fn columns(job: Job, pattern: Layer) -> List<Layer> {
 
 // Takes turns between two patterns, leaving out the cartons that would lack support.
 pub fn alternating(job: Job, first: Layer, second: Layer) -> List<Layer> {
-  pile(
-    job,
-    below => contacts.supported(job, below, if below.size % 2 == 0 { first } else { second }),
-  )
+  pile(job, below => {
+    if geometry.repeats(below, below.size - 1) { return below[below.size - 2] }
+    contacts.supported(job, below, if below.size % 2 == 0 { first } else { second })
+  })
 }
 
 // Makes each layer from whichever of `uppers` rests the most cartons on the one below. Once none is
