@@ -66,6 +66,9 @@ fn max_inner_cuts(xs: Axis, ys: Axis) -> Size {
 fn Planner.entry(self, i: Size, j: Size) -> Int { i * @ys.points.size + j }
 fn Planner.count(self, i: Size, j: Size) -> Int { @counts[@entry(i, j)] }
 
+// Returns the counts from the rectangles of length `i` on, so that a width's position indexes them.
+fn Planner.row(self, i: Size) -> [Int] { @counts[@entry(i, 0)..] }
+
 // No layout beats the one that wastes less than a carton's area.
 fn Planner.most_by_area(self, i: Size, j: Size) -> Int {
   @xs.points[i] * @ys.points[j] / @carton.base_area()
@@ -110,12 +113,17 @@ fn Planner.pinwheel_above(
   var best: Plan? = none, best_count = least
   for x in x_pairs {
     if best_count >= most { break }
+    to_far = @row(x.to_far)
+    from_far = @row(x.from_far)
+    from_near = @row(x.from_near)
+    to_near = @row(x.to_near)
+    between = @row(x.between)
     for y in y_pairs {
-      count = @count(x.to_far, y.to_near)
-        + @count(x.from_far, y.to_far)
-        + @count(x.from_near, y.from_far)
-        + @count(x.to_near, y.from_near)
-        + @count(x.between, y.between)
+      count = to_far[y.to_near]
+        + from_far[y.to_far]
+        + from_near[y.from_far]
+        + to_near[y.from_near]
+        + between[y.between]
       if count > best_count {
         best_count = count
         center = Pinwheel { left: x.near, right: x.far, front: y.near, back: y.far }
