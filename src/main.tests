@@ -240,6 +240,21 @@ test "the README's example has uneven support and loads" with scenarios {
   })
 }
 
+test "the count is the better one whichever side is given first" with scenarios {
+  deck_job = "--carton 490x200x190 --weight 6 --crush 80 --overhang 50"
+  carton_job = "--weight 13 --crush 25 --pallet 1200x1000"
+  (job, count) = each(
+    ("{deck_job} --pallet 1200x800", 87),
+    ("{deck_job} --pallet 800x1200", 87),
+    ("{carton_job} --carton 470x200x380", 33),
+    ("{carton_job} --carton 200x470x380", 33),
+  )
+  with_tool(() => {
+    ran = run_command("{job} --max-height 1600 --max-weight 1000")
+    expect ran.stdout.cut(' ').0 == "{count}"
+  })
+}
+
 test "cartons that are too small to draw are still listed" with scenarios {
   with_tool(() => {
     ran = run_command("{two_columns} --carton 20x20x900")
