@@ -1,7 +1,7 @@
 // The spec's rules, as claims use them. None of this runs, and it calls none of the code that it
 // judges.
 import ./geometry { Layer, Rect }
-import ./job { Job }
+import ./job { Carton, Job, Pallet }
 
 pub spec fn shared_area(a: Rect, b: Rect) -> Int {
   claim result >= 0
@@ -172,6 +172,22 @@ pub spec fn is_better(job: Job, a: [Layer], b: [Layer]) -> Bool {
   } else {
     bridging_cartons(a) > bridging_cartons(b)
   }
+}
+
+// Says that `b` is `a`, but for the order of the deck's sides and of the carton's length and width.
+pub spec fn is_same_job(a: Job, b: Job) -> Bool {
+  (carton, pallet) = (b.carton, b.pallet)
+  is_same_pair(a.carton.length, a.carton.width, carton.length, carton.width)
+    and is_same_pair(a.pallet.length, a.pallet.width, pallet.length, pallet.width)
+    and b == Job {
+      ..a,
+      carton: Carton { ..a.carton, length: carton.length, width: carton.width },
+      pallet: Pallet { ..a.pallet, length: pallet.length, width: pallet.width },
+    }
+}
+
+spec fn is_same_pair(a: Int, b: Int, c: Int, d: Int) -> Bool {
+  (a == c and b == d) or (a == d and b == c)
 }
 
 // Cartons that all face one way, in rows and columns whose first corner is at (x, y), and stacked

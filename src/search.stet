@@ -47,6 +47,14 @@ pub fn best_load(job: Job) -> Load {
   search.best
 }
 
+pub proof fn order_of_sides_is_ignored(a: Job, b: Job) {
+  require rules.is_same_job(a, b)
+
+  claim rules.total_cartons(best_load(a).layers) == rules.total_cartons(best_load(b).layers)
+  claim best_load(a).layers.size == best_load(b).layers.size
+  claim rules.most_overhang(a, best_load(a).layers) == rules.most_overhang(b, best_load(b).layers)
+}
+
 fn Search.try_mirrored(edit self, candidates: [Layer]) {
   job = @job
   var pairs = List<(Size, Layer)>()

@@ -28,6 +28,30 @@ test "a real pallet's load is valid, and holds no fewer than its plain grid" (re
   check_best_load(real.job())
 }
 
+fn check_swapped_sides(job: Job) {
+  var figures = Set<(Int, Int, Int)>()
+  for (swaps_deck, swaps_carton) in [(false, false), (false, true), (true, false), (true, true)] {
+    var given = job
+    if swaps_deck { swap(edit given.pallet.length, edit given.pallet.width) }
+    if swaps_carton { swap(edit given.carton.length, edit given.carton.width) }
+    load = best_load(given)
+    expect model.is_valid(given, load.layers)
+    figures.add((load.count(), load.layers.size, model.most_overhang(given, load.layers)))
+  }
+
+  expect figures.size == 1
+}
+
+test "the order of the sides changes no count, number of layers or overhang" (small: SmallJob) {
+  set_time_limit(120s)
+  check_swapped_sides(small.job())
+}
+
+test "nor does the order of the sides on a real pallet" (real: RealJob) {
+  set_time_limit(120s)
+  check_swapped_sides(real.job())
+}
+
 test "a denser pattern replaces the plain grid" {
   job = job_for(400, 300)
   expect grid.best_count(job) == 36
