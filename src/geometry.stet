@@ -47,6 +47,22 @@ pub fn repeats(layers: [Layer], level: Int) -> Bool {
 
 pub fn in_order(layer: [Rect]) -> Layer { layer.sorted_by(base => (base.x, base.y)) }
 
+fn Rect.transposed(self) -> Rect { Rect { x: @y, y: @x, length: @width, width: @length } }
+
+pub spec fn are_transposes(a: [Rect], b: [Rect]) -> Bool {
+  a.size == b.size
+    and (every base in a { b.has(base.transposed()) })
+    and every base in b { a.has(base.transposed()) }
+}
+
+// Returns the same stack for a deck whose length and width have changed places.
+pub fn transposed(layers: [Layer]) -> List<Layer> {
+  claim result.size == layers.size and rules.total_cartons(result) == rules.total_cartons(layers)
+  claim every level in 0..layers.size { are_transposes(layers[level], result[level]) }
+
+  layers.map(layer => in_order(layer.map(base => base.transposed())))
+}
+
 // Returns the `count` cartons that are nearest the deck's center, so that a partial layer doesn't
 // weigh down one end of the pallet.
 pub fn most_central(job: Job, layer: [Rect], count: Int) -> Layer {

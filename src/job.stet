@@ -1,5 +1,6 @@
 // What the engineer asks for. Every length and weight is a whole number of thousandths of their
 // unit, so that comparisons with a limit are exact.
+import ./rules
 
 // These ranges keep areas, and products of a weight and a count, within the integer types.
 pub const max_length = 100_000_000
@@ -44,6 +45,21 @@ pub data Job { carton: Carton, pallet: Pallet, overhang: Margin, min_support: Sh
 pub fn Carton.long_side(self) -> Length { max(@length, @width) }
 pub fn Carton.short_side(self) -> Length { min(@length, @width) }
 pub fn Carton.base_area(self) -> Int { @length * @width }
+
+// Returns the job as it would be given with either side of the deck first, and either side of the
+// carton's base. It begins with the job itself.
+pub fn Job.in_each_order(self) -> List<Job> {
+  claim result.first() == self
+  claim every other: Job { result.has(other) == rules.is_same_job(self, other) }
+
+  carton = Carton { ..@carton, length: @carton.width, width: @carton.length }
+  pallet = Pallet { ..@pallet, length: @pallet.width, width: @pallet.length }
+  var jobs: List<Job> = [self]
+  jobs.push_unique(Job { ..self, carton })
+  jobs.push_unique(Job { ..self, pallet })
+  jobs.push_unique(Job { ..self, carton, pallet })
+  jobs
+}
 
 pub fn Job.layers_by_height(self) -> Size {
   max(@pallet.height_limit - @pallet.deck_height, 0) / @carton.height

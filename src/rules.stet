@@ -25,11 +25,17 @@ pub spec fn is_within_overhang(job: Job, base: Rect) -> Bool {
 // Returns how far the worst of these cartons sticks out past an edge of the deck.
 pub spec fn layer_overhang(job: Job, layer: [Rect]) -> Int {
   claim result >= 0
+  claim every base in layer { past_edge(job, base) <= result }
+  claim result == 0 or any base in layer { past_edge(job, base) == result }
 
-  base = layer.last() else return 0
+  last = layer.last() else return 0
+  max(layer_overhang(job, layer[..layer.size - 1]), past_edge(job, last))
+}
+
+pub spec fn past_edge(job: Job, base: Rect) -> Int {
   past_ends = max(-base.x, base.x + base.length - job.pallet.length)
   past_sides = max(-base.y, base.y + base.width - job.pallet.width)
-  max(layer_overhang(job, layer[..layer.size - 1]), max(past_ends, past_sides))
+  max(past_ends, past_sides)
 }
 
 pub spec fn most_overhang(job: Job, layers: [Layer]) -> Int {

@@ -1,5 +1,8 @@
 // Looks for the best load. It starts from the best plain grid, and only gives up a load for a
 // better one that has passed inspection.
+part proofs/search
+
+import parallel
 import ./geometry { Layer }
 import ./grid
 import ./inspection { Load, carton_count }
@@ -25,34 +28,82 @@ type Search { job: Job, best: Load, best_merit: Merit, effort_left: Int = 0 }
   claim @best_merit.measures(@job, @best.layers)
   claim rules.is_no_fewer_than_any_grid(@job, rules.total_cartons(@best.layers))
 
+// A search breaks ties and spends its effort by which side comes first. So there's one for each
+// order of the sides, and the best is kept. In a tie, that's the one for the job as it was given.
 pub fn best_load(job: Job) -> Load {
   claim result.job == job
   claim rules.is_no_fewer_than_any_grid(job, rules.total_cartons(result.layers))
+  claim best_search(job) returns _ and has_figures(result, best_search(job).best_merit)
+
+  load = best_search(job).best
+  if load.job == job { return load }
+
+  layers = if load.job.pallet == job.pallet {
+    load.layers
+  } else {
+    geometry.transposed(load.layers)
+  }
+
+  proof overhang_is_kept(job, load.job, load.layers, layers)
+  inspection.inspect(job, layers) catch _ { panic("the order of the sides makes no load unsafe") }
+}
+
+spec fn has_figures(load: Load, merit: Merit) -> Bool {
+  rules.total_cartons(load.layers) == merit.count
+    and load.layers.size == -merit.lowness
+    and rules.most_overhang(load.job, load.layers) == -merit.tidiness
+}
+
+fn best_search(job: Job) -> Search {
+  claim rules.is_same_job(job, result.job)
+  claim rules.is_no_fewer_than_any_grid(job, result.best_merit.count)
+  claim Search.run(result.job) returns _ and Search.run(result.job).best_merit == result.best_merit
+  claim every order in job.in_each_order() {
+    Search.run(order) returns _ and Search.run(order).best_merit <= result.best_merit
+  }
+
+  orders = job.in_each_order()
+  var searches = parallel.filled_by(orders.size, at => Search.run(orders[at]))
+  winner = searches.find_max_by(search => search.best_merit) else panic("a job has an order")
+  prove searches[0].job == job and searches[0].best_merit.count <= searches[winner].best_merit.count
+  prove rules.is_no_fewer_than_any_grid(job, searches[0].best_merit.count)
+  searches.remove(winner)
+}
+
+pub proof fn order_of_sides_is_ignored(a: Job, b: Job) {
+  require rules.is_same_job(a, b)
+
+  claim if best_load(a) returns first {
+    if best_load(b) returns second {
+      rules.total_cartons(first.layers) == rules.total_cartons(second.layers)
+        and first.layers.size == second.layers.size
+        and rules.most_overhang(a, first.layers) == rules.most_overhang(b, second.layers)
+    }
+  }
+
+  winners_tie(a, b)
+}
+
+fn Search.run(job: Job) -> Search {
+  claim result.job == job
 
   plain = inspection.inspect(job, grid.best_stack(job)) catch _ {
     prove false  // No job gets here, since the best plain grid always passes.
     panic("a plain grid is valid")
   }
 
-  // One carton in the middle of the deck is a plain grid, so if there's none, nothing fits.
-  if plain.count() == 0 { return plain }
-
   var search = Search { job, best_merit: Merit.of(job, plain.layers), best: plain }
+
+  // One carton in the middle of the deck is a plain grid, so if there's none, nothing fits.
+  if search.best.count() == 0 { return search }
+
   candidates = patterns.candidates(job)
   search.try_each(candidates, pattern => stacking.columns(job, pattern))
   search.try_mirrored(candidates)
   uppers = upper_patterns(job, candidates)
   search.try_mixed(candidates.first_items(mixed_bottoms), uppers)
   search.try_toppings(candidates.first_items(topped_bottoms), uppers)
-  search.best
-}
-
-pub proof fn order_of_sides_is_ignored(a: Job, b: Job) {
-  require rules.is_same_job(a, b)
-
-  claim rules.total_cartons(best_load(a).layers) == rules.total_cartons(best_load(b).layers)
-  claim best_load(a).layers.size == best_load(b).layers.size
-  claim rules.most_overhang(a, best_load(a).layers) == rules.most_overhang(b, best_load(b).layers)
+  search
 }
 
 fn Search.try_mirrored(edit self, candidates: [Layer]) {

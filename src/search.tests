@@ -52,6 +52,15 @@ test "nor does the order of the sides on a real pallet" (real: RealJob) {
   check_swapped_sides(real.job())
 }
 
+test "another order's load is only taken if it's better, and is listed by x and y" (real: RealJob) {
+  set_time_limit(120s)
+  job = real.job()
+  as_given = Search.run(job)
+  layers = best_load(job).layers
+  expect layers == as_given.best.layers or Merit.of(job, layers) > as_given.best_merit
+  expect layers.all(layer => layer.map(base => (base.x, base.y)).is_sorted())
+}
+
 test "a denser pattern replaces the plain grid" {
   job = job_for(400, 300)
   expect grid.best_count(job) == 36

@@ -29,4 +29,18 @@ for shape in "1x1 400x375" "1x1 2x75000" "1x1 75000x2" \
   expect_quick --carton "$1x100" --pallet "$2" --max-height 200 --crush 1
 done
 
+# An ordinary job has two seconds, for all four orders of its sides together.
+for carton in 490x200x190 470x200x380 270x160x290 299x235x184 510x150x280; do
+  for pallet in 1200x800 1000x1200 1219x1016; do
+    (
+      ulimit -t 2
+      "$PROGRAM" --carton $carton --pallet $pallet --weight 6 --crush 21 --max-height 1900 \
+        --max-weight 1300 --overhang 50 --support 60 > /dev/null
+    ) || {
+      echo "$carton on $pallet: failed, or took over 2 seconds of processor time"
+      slow_jobs=$((slow_jobs + 1))
+    }
+  done
+done
+
 [ $slow_jobs = 0 ]
