@@ -294,6 +294,47 @@ test "refuses a value that's malformed or out of range, and names its option" wi
   })
 }
 
+fn expect_refusal(ran: CommandResult, words: [Str]) {
+  expect ran.exit_code == 2 and ran.stdout == ""
+  expect words.all(word => ran.stderr.contains(word))
+}
+
+test "refuses a support that's given as a fraction" with scenarios {
+  job = "--carton 410x390x390 --weight 15 --crush 110 --pallet 1200x800 --max-height 1600 "
+    + "--max-weight 1000"
+  support = each("0.75", "1 --json")
+  with_tool(() => {
+    expect_refusal(run_command("{job} --support {support}"), ["--support", "percentage"])
+  })
+}
+
+test "a support of 0 or just over 1 is allowed, and x is along the deck's first side"
+    with scenarios {
+  (sides, size) = each(
+    ("--carton 400x300x200 --pallet 300x400 --support 1.001", `"size_x":300.000,"size_y":400.000`),
+    ("--carton 300x400x200 --pallet 400x300 --support 0", `"size_x":400.000,"size_y":300.000`),
+  )
+  with_tool(() => {
+    expect run_command("{sides} --weight 5 --crush 5 --max-height 1000 --max-weight 100 --json")
+      == CommandResult {
+        stdout: `{"count":2,"plain_grid_count":2,"layer_counts":[1,1],"height":400.000,`
+          + `"weight":10.000,"cartons":[{"layer":1,"x":0.000,"y":0.000,"z":0.000,`
+          + size
+          + `,"support_percent":100.000,"load":5.000},{"layer":2,"x":0.000,"y":0.000,"z":200.000,`
+          + size
+          + `,"support_percent":100.000,"load":0.000}]}`
+          + "\n",
+      }
+  })
+}
+
+test "the help says that the support is a percentage" with scenarios {
+  with_tool(() => {
+    help = run_command("--help").stdout
+    expect help.lines().any(line => line.contains("--support") and line.contains("percentage"))
+  })
+}
+
 test "a reader that goes away ends the tool with 141" with scenarios {
   with_tool(() => {
     process = start_command(two_columns)
