@@ -12,6 +12,9 @@ fn main() -> u8 {
   claim if result == 0 { print returned 0 }
   claim every print(_) returned code { result == code }
 
+  // No load is planned for a support that could be a fraction, which is one of at most 1%.
+  claim before search.best_load(job) { job.min_support == 0 or job.min_support > 1000 }
+
   options = cli.read<Options>("palletize", prints_help: false) catch e {
     if e.reason is not :help { return cli.report(e) }
     return print(e.help.map(line => "{line}\n").join(""))

@@ -308,6 +308,19 @@ test "refuses a support that's given as a fraction" with scenarios {
   })
 }
 
+test "a support is refused just when it's above 0 and at most 1" with scenarios {
+  with_tool(() => {
+    for support in 0..=1100 {
+      ran = run_command("{two_columns} --support {decimal(support)}")
+      if 0 < support <= 1000 {
+        expect_refusal(ran, ["--support", "percentage"])
+      } else {
+        expect ran.exit_code == 0 and ran.stdout.contains("(required {decimal(support)}%)")
+      }
+    }
+  })
+}
+
 test "a support of 0 or just over 1 is allowed, and x is along the deck's first side"
     with scenarios {
   (sides, size) = each(
