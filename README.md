@@ -33,7 +33,7 @@ x runs along the pallet's length and y along its width, from one corner of the d
 | `--max-height`, `--max-weight` | The limits for the loaded pallet | required |
 | `--deck-height`, `--pallet-weight` | What the empty pallet takes from those limits | 0 |
 | `--overhang` | How far a carton may stick out past each edge | 0 |
-| `--support` | The percentage of each base that has to be supported | 75 |
+| `--support` | The percentage of each base that has to be supported. One above 0 and at most 1 is refused, as it looks like a fraction | 75 |
 | `--json` | Print the counts, totals and positions as JSON | |
 
 Use one unit for all lengths and one for all weights, such as mm and kg, or inches and pounds. A number may have three decimal places. Lengths go up to 100,000 and weights up to 10,000,000.

@@ -180,6 +180,11 @@ fn check_output(job: Job) {
   with_tool(() => {
     ran = run_command("{arguments(job)} --json")
     reported = run_command(arguments(job))
+    if 0 < job.min_support <= 1000 {
+      for each_run in [ran, reported] { expect_refusal(each_run, ["--support", "percentage"]) }
+      return
+    }
+
     grid_count = model.best_grid_count(job)
     expect ran.exit_code == if grid_count == 0 { 1 } else { 0 }
     expect reported.exit_code == ran.exit_code

@@ -8,6 +8,10 @@ type Mass = Thousandths where 0 <= it <= 10_000_000, "must be 0 to 10000000"
 type PositiveMass = Thousandths where 0 < it <= 10_000_000, "must be 0.001 to 10000000"
 type Percent = Thousandths where 0 <= it <= 100, "must be 0 to 100"
 
+// Someone who gives 0.75 almost surely means 75%, and would get a load that's barely supported.
+type Support = Percent
+  where it == 0 or it > 1, "must be 0 or above 1, since it's a percentage, such as 75"
+
 fn read_side(text: Str) -> job.Length? { job.Length.of((try Thousandths.read(text)).units) }
 
 data CartonSize { length: job.Length, width: job.Length, height: job.Length }
@@ -56,7 +60,7 @@ pub data Options {
   deck_height: Distance = 0,  // the height of the empty pallet
   pallet_weight: Mass = 0,    // the weight of the empty pallet
   overhang: Distance = 0,     // how far a carton may stick out past each edge
-  support: Percent = 75,      // the share of each carton's base that has to be supported
+  support: Support = 75,      // the percentage of each carton's base that has to be supported
   json: Bool,                 // print JSON in place of the report
 }
 
