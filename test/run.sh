@@ -29,6 +29,12 @@ expect_text err 'no carton fits'
 expect_exit 2 "$PROGRAM" $euro
 expect_text err '--carton'
 
+# One carton more than a million is refused. largest.sh has the same job with exactly a million.
+expect_exit 2 "$PROGRAM" --carton 10x10x10 --weight 1 --crush 1000 --pallet 1200x1000 \
+  --max-height 1800 --max-weight 1000001 --json
+expect_text err 1000000
+[ ! -s out ] || { echo "a job that was refused printed a load"; exit 1; }
+
 expect_exit 0 "$PROGRAM" --help
 expect_text out usage
 
