@@ -5,6 +5,7 @@ import json
 import system
 import ./options { Options }
 import ./report
+import ./rules
 import ./search
 import ./summary
 
@@ -14,6 +15,14 @@ fn main() -> u8 {
 
   // No load is planned for a support that could be a fraction, which is one of at most 1%.
   claim before search.best_load(job) { job.min_support == 0 or job.min_support > 1000 }
+
+  // Nor is one planned if any valid plain grid holds over a million cartons.
+  claim before search.best_load(job) { rules.is_no_fewer_than_any_grid(job, 1_000_000) }
+
+  // A job that's refused prints no load, and says why.
+  claim if result == 1 or result == 2 {
+    print never called and (io.report called or cli.report called)
+  }
 
   options = cli.read<Options>("palletize", prints_help: false) catch e {
     if e.reason is not :help { return cli.report(e) }
