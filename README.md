@@ -36,9 +36,9 @@ x runs along the pallet's length and y along its width, from one corner of the d
 | `--support` | The percentage of each base that has to be supported. One above 0 and at most 1 is refused, as it looks like a fraction | 75 |
 | `--json` | Print the counts, totals and positions as JSON | |
 
-Use one unit for all lengths and one for all weights, such as mm and kg, or inches and pounds. A number may have three decimal places. Lengths go up to 100,000 and weights up to 10,000,000.
+Use one unit for all lengths and one for all weights, such as mm and kg, or inches and pounds. A number may have three decimal places. Lengths go up to 100,000 and weights up to 10,000,000. A job is refused if its best plain grid holds more than 1000000 cartons, within all of its limits.
 
-It exits with 0 if it found a load, 1 if not even one carton fits, 2 for a wrong option, 3 if the output couldn't be written, and 141 if its reader went away, as after `| head`. An ordinary job takes under a second, and a million cartons take several seconds and about 200 MB. The time also grows with the number of contacts, so it can be minutes if very thin cartons cross, each resting on thousands of others.
+It exits with 0 if it found a load, 1 if not even one carton fits, 2 for a wrong option or a job that's too large, 3 if the output couldn't be written, and 141 if its reader went away, as after `| head`. An ordinary job takes under a second, and a million cartons take several seconds and about 200 MB. The time also grows with the number of contacts, so it can be minutes if very thin cartons cross, each resting on thousands of others.
 
 ## What's proved, and what's tested
 src/rules.stet states the rules. The proofs cover any job, but only calls that return.

@@ -3,11 +3,15 @@ import cli
 import io
 import json
 import system
+import ./grid
 import ./options { Options }
 import ./report
 import ./rules
 import ./search
 import ./summary
+
+// A larger job is refused before it's laid out, since every carton takes memory.
+const max_grid_count = 1_000_000
 
 fn main() -> u8 {
   claim if result == 0 { print returned 0 }
@@ -30,6 +34,14 @@ fn main() -> u8 {
   }
 
   job = options.job()
+  grid_count = grid.best_count(job)
+  if grid_count > max_grid_count {
+    return io.report(
+      2,
+      "palletize: the best plain grid holds {grid_count} cartons, and the limit is {max_grid_count}",
+    )
+  }
+
   load = search.best_load(job)
   if load.count() == 0 {
     return io.report(1, "palletize: no carton fits: {system.unquoted_line(report.why_empty(job))}")

@@ -353,6 +353,41 @@ test "the help says that the support is a percentage" with scenarios {
   })
 }
 
+test "refuses a job whose best plain grid holds over a million cartons" with scenarios {
+  (job, count) = each(
+    ("--carton 1x1x1 --weight 0.001 --crush 10 --max-weight 1000000", 1_000_000_000),
+    ("--carton 10x10x10 --weight 1 --crush 1000 --max-weight 1000001 --json", 1_000_001),
+    (
+      "--carton 0.001x0.001x0.001 --weight 0.001 --crush 1000 --max-weight 10000000",
+      10_000_000_000,
+    ),
+  )
+  with_tool(() => {
+    expect run_command("{job} --pallet 1200x1000 --max-height 1800") == CommandResult {
+      exit_code: 2,
+      stderr: "palletize: the best plain grid holds {count} cartons, and the limit is 1000000\n",
+    }
+  })
+}
+
+// With none of these limits, this job's column would have ten million cartons.
+test "a job isn't too large if any one of its limits keeps it small" with scenarios {
+  job = "--carton 1x1x0.001 --weight 1 --crush 10000000 --pallet 1x1 --max-height 100000 "
+    + "--max-weight 10000000 --json"
+  limit = each(
+    "--max-weight 3",
+    "--pallet-weight 9999997",
+    "--max-height 0.003",
+    "--deck-height 99999.997",
+    "--crush 2",
+  )
+  with_tool(() => {
+    ran = run_command("{job} {limit}")
+    expect ran.exit_code == 0
+    expect ran.stdout.starts_with(`{"count":3,"plain_grid_count":3,"layer_counts":[1,1,1],`)
+  })
+}
+
 test "a reader that goes away ends the tool with 141" with scenarios {
   with_tool(() => {
     process = start_command(two_columns)
