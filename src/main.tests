@@ -268,6 +268,15 @@ test "cartons that are too small to draw are still listed" with scenarios {
   })
 }
 
+test "a thousand cartons are counted without a separator" with scenarios {
+  with_tool(() => {
+    ran = run_command(
+      "--carton 10x10x1 --weight 1 --crush 1000 --pallet 10x10 --max-height 1000 --max-weight 1000"
+    )
+    expect ran.stdout.lines()[0] == "1000 cartons in 1000 layers (the best plain grid holds 1000)"
+  })
+}
+
 test "says why no carton fits" with scenarios {
   (change, reason) = each(
     ("--deck-height 901", "one carton is over the height limit"),
