@@ -115,8 +115,7 @@ fn check_overview(job: Job, printed: Summary, overview: Str) {
   overhang = model.most_overhang(job, layers)
   support = printed.cartons.map(carton => carton.support_percent.units).sorted()[0]
   load = printed.cartons.map(carton => carton.load.units).sorted().reversed()[0]
-  counts =
-    "{printed.count.with_noun("carton", "cartons")} in {layers.size.with_noun("layer", "layers")}"
+  counts = "{model.amount(printed.count, "carton")} in {model.amount(layers.size, "layer")}"
   expect overview == """
     {counts} (the best plain grid holds {printed.plain_grid_count})
 
@@ -146,7 +145,7 @@ fn check_drawings(job: Job, layers: [Layer], drawings: Str) {
     (list, count) = heading.trim_prefix("s").cut(':')
     for number in layer_numbers(list) {
       layer = layers[number - 1]
-      expect count == " {layer.size.with_noun("carton", "cartons")}"
+      expect count == " {model.amount(layer.size, "carton")}"
       expect picture == "{frame.draw(layer)}\n"
       named.push(number)
     }
@@ -274,6 +273,25 @@ test "a thousand cartons are counted without a separator" with scenarios {
       "--carton 10x10x1 --weight 1 --crush 1000 --pallet 10x10 --max-height 1000 --max-weight 1000"
     )
     expect ran.stdout.lines()[0] == "1000 cartons in 1000 layers (the best plain grid holds 1000)"
+  })
+}
+
+type Thousands = Int where 1000 <= it <= 3000
+
+test "every number in a large load's report is in plain digits" (many: Thousands) with scenarios {
+  set_time_limit(120s)
+  (per_layer, layers) = each((Int(many), 1), (1, Int(many)))
+  with_tool(() => {
+    text = run_command(
+      "--carton 1x1x1 --weight 1 --crush 5000 --pallet {per_layer}x1 --max-height {layers} "
+        + "--max-weight 5000"
+    ).stdout
+    expect text.starts_with(
+      "{many} cartons in {model.amount(layers, "layer")} (the best plain grid holds {many})\n"
+    )
+    heading = if layers == 1 { "Layer 1" } else { "Layers 1-{layers}" }
+    expect text.contains("\n{heading}: {model.amount(per_layer, "carton")}")
+    expect text.replace(", too small to draw", "").count(",") == 0
   })
 }
 

@@ -128,6 +128,11 @@ pub fn decimal(thousandths: Int) -> Text {
   "{if thousandths < 0 { "-" } else { "" }}{digits.trim_suffix(".")}"
 }
 
+// Writes a count in plain digits, with its noun.
+pub fn amount(count: Int, noun: Str) -> Text {
+  if count == 1 { "1 {noun}" } else { "{count} {noun}s" }
+}
+
 pub fn is_valid(job: Job, layers: [Layer]) -> Bool {
   if layers.is_empty() { return true }
   pallet = job.pallet

@@ -11,9 +11,9 @@ expect_at_least() {
     ulimit -t 60
     "$PROGRAM" --pallet 1200x1000 --max-height 1800 --weight 1 --max-weight 1000000 "$@" > out
   ) || { echo "$*: failed, or took over a minute"; exit 1; }
-  count=$(head -n 1 out | cut -d ' ' -f 1 | tr -d ,)
+  count=$(head -n 1 out | cut -d ' ' -f 1)
   last=$(tail -n 1 out | awk '{ print $1 }')
-  if [ "$count" -lt "$least" ] || [ "$last" != "$count" ]; then
+  if [ "$last" != "$count" ] || [ "$count" -lt "$least" ]; then
     echo "$*: expected at least $least cartons, but got $count and listed $last"
     exit 1
   fi
