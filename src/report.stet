@@ -26,8 +26,8 @@ fn overview(load: Load, facts: Summary) -> Text {
   overhang = geometry.most_overhang(job, load.layers)
   least_support = facts.least_support()
   greatest_load = facts.greatest_load()
-  cartons = facts.count.with_noun("carton", "cartons")
-  layers = load.layers.size.with_noun("layer", "layers")
+  cartons = counted(facts.count, "carton")
+  layers = counted(load.layers.size, "layer")
   """
     {cartons} in {layers} (the best plain grid holds {facts.plain_grid_count})
 
@@ -40,6 +40,9 @@ fn overview(load: Load, facts: Summary) -> Text {
     """
 }
 
+// Unlike `with_noun`, this writes no comma, which is the decimal mark for many readers.
+fn counted(count: Int, noun: Str) -> Text { "{count} {noun}{if count == 1 { "" } else { "s" }}" }
+
 // Describes each different layer once.
 fn drawings(load: Load) -> Text {
   var places = Map<Layer, List<Int>>()
@@ -49,7 +52,7 @@ fn drawings(load: Load) -> Text {
   var lines = ""
   for layer, numbers in places {
     label = if numbers.size == 1 { "Layer" } else { "Layers" }
-    lines.add("{label} {ranges(numbers)}: {layer.size.with_noun("carton", "cartons")}")
+    lines.add("{label} {ranges(numbers)}: {counted(layer.size, "carton")}")
     lines.add(
       if frame is some(view) { "\n{view.draw(layer)}\n" } else { ", too small to draw\n\n" }
     )
