@@ -9,6 +9,9 @@ import ./job { Job }
 // About how many cartons are looked at to find a base's contacts in a large layer.
 const effort_per_lookup = 12
 
+// A thin carton may cross thousands of others, and keeping all such contacts would fill the memory.
+const max_kept_contacts = 16
+
 // Returns `layer` moved by half a carton in each of the ways that make it straddle its own seams.
 pub fn straddling(job: Job, layer: Layer) -> List<Layer> {
   shifts = [0, job.carton.length / 2, job.carton.width / 2]
@@ -79,7 +82,7 @@ data Contact { at: Size, area: Int }
 type Joint {
   lower: Index,
   upper: [Rect],
-  contacts: List<List<Contact>>,  // for each upper carton, or empty if it hasn't been reached
+  contacts: List<List<Contact>>,  // for each upper carton, or empty if they aren't known
   received: List<Int>,            // what each lower carton has got of the weight being followed
 }
 
@@ -113,4 +116,6 @@ fn Joint.pass_down(
     if @received[contact.at] == 0 { reached.push(contact.at) }
     @received[contact.at] += crush.share(load, contact.area, support)
   }
+
+  if @contacts[from].size > max_kept_contacts { @contacts[from] = [] }
 }
