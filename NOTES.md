@@ -1,16 +1,7 @@
 # Notes
 
 ## Open questions about the spec
-- **May a carton lie on its side?** We assume not, since a crush limit is rated for one way up. A carton only turns by a quarter on its base.
-- **Does the crush limit count the carton's own weight?** We assume not. It limits what rests on the carton.
-- **Does the bottom layer need support too?** We assume so. The deck is solid, and the part of a base that overhangs it isn't supported.
-- **May the top layer be incomplete?** We assume so, in a plain grid too, since the goal is the most cartons.
-- **Do the height and weight limits count the pallet itself?** They count `--deck-height` and `--pallet-weight`, which are 0 unless they're given.
-- **Is a grid with corners left out a plain grid?** We assume not. If it is, rule 6 can be missed when there's overhang, since the search doesn't move a layer off center to save two of its corners. Cartons of 297x297 on 1100x1100 with an overhang of 100 get 12 in a layer, where such a grid holds 14.
-- **Should a load that would tip be refused?** We assume not, since the spec only asks for a share of each base. With `--support` at 50 or below, a carton's center may be over nothing. Even at 51, upper layers can reach far enough past the deck to topple the cartons under them.
-- **Should a job with a huge count be refused?** We assume not. The options allow ten billion cartons, and each million takes about 175 MB, so such a job runs out of memory.
-- **Must a stack that's exactly at the crush limit always be accepted?** We assume that erring on the safe side is enough. Loads are rounded up by less than a ten-billionth of a carton's weight at each contact, so an interlocked stack or a straddling carton may be passed over, which can cost a carton or two. Columns are always exact.
-- **Must a job get the same count whichever side is given first?** We assume not, since the search's strategy is ours. Swapping the deck's sides or the carton's can change the count, as from 47 to 52, and a slightly tighter limit can find a carton more.
+- **Should a job be refused if its load is huge, though its plain grid isn't?** We assume not, since the limit is on the plain grid, and no job may lose cartons. With overhang and little support, upper layers can be far wider than the deck, so such a job can still run out of memory. `--carton 100x1x0.01 --weight 0.001 --crush 10000 --pallet 1x1 --max-height 100 --max-weight 10000 --overhang 1000 --support 0` has a plain grid of 40000, and gets 6448713 cartons in 1.5 GB.
 
 ## Rules that must always hold
 1. No two cartons overlap.
@@ -20,11 +11,22 @@
 5. The load is never taller or heavier than the pallet's limits.
 6. I never get fewer cartons than the best valid plain grid holds.
 7. The report gives every carton's position, and those are the positions that were checked.
+8. I get the same count whichever side of the pallet, or of the carton's base, I give first.
+9. A job that's refused prints no load, and says why.
 
 ## Other rules that a user would notice
-- A value that's exactly at its limit is allowed.
+- Cartons stay upright, and only turn by a quarter on their base.
+- A carton's own weight doesn't count against its crush limit.
+- The deck is solid and supports the bottom layer. The part of a base that overhangs it isn't supported.
+- The top layer may be incomplete, in a plain grid too.
+- The pallet's own height and weight count against the limits only when they're given.
+- A grid with its corners left out isn't a plain grid.
+- Tipping isn't checked.
+- A value that's exactly at its limit is allowed, except that rounding may err on the safe side at exactly the crush limit. Loads are rounded up by less than a ten-billionth of a carton's weight at each contact, which can cost an interlocked stack a carton or two. Columns are always exact.
+- Very thin cartons that cross may be slow, and a looser limit may now and then find a carton fewer.
 - Among loads with as many cartons, the one with the fewest layers wins, then the least overhang, then the fullest lower layers, and then the most cartons that bridge two or more below. A load that the search didn't try may be better.
 - A lower layer may have gaps too, where a pattern's carton would lack support.
 - The load that's printed is rounded to the nearest 0.001, and the support is rounded down.
-- The search is limited by work and not by time, so a job gets the same answer on every machine. Large layers get fewer patterns, and a job with room for over 20,000 cartons in one layer just gets its best plain grid.
+- No count in the report has a separator.
+- The search is limited by work and not by time, so a job gets the same answer on every machine. Large layers get fewer patterns, and a job with room for over 20,000 cartons in one layer gets its best plain grid, with at most some cartons that straddle it on top.
 - Layers aren't drawn if a carton's short side is under a thirtieth of the deck's longer side, counting any overhang.

@@ -1,6 +1,8 @@
 # palletize
 
-Finds how many identical cartons safely fit on a pallet, and where each one goes. It searches guillotine and pinwheel layers, stacks them in columns, mirrored or mixed, and checks every carton's overhang, support and crush load. The answer is the best load that it found, which isn't always the best that exists.
+Finds how many identical cartons safely fit on a pallet, and where each one goes. It searches guillotine and pinwheel layers, stacks them in columns, mirrored or mixed, and checks every carton's overhang, support and crush load. The answer is the best load that it found, which isn't always the best that exists, so a looser limit may now and then find a carton fewer. The count, the number of layers and the most overhang are the same whichever side of the pallet, or of the carton's base, you give first.
+
+**Tipping isn't checked.** With overhang or a low `--support`, a load may keep every rule and still topple.
 
 Build it with `stet build`, and run it:
 
@@ -22,7 +24,7 @@ It prints a summary, a drawing of each different layer from above, and every car
          2      1   45  500  144     330     450        100   13.75
     …
 
-x runs along the pallet's length and y along its width, from one corner of the deck, and z is measured from the floor. They give the carton's corner that's lowest in all three. `load` is the weight that rests on the carton.
+x runs along the first side given in `--pallet` and y along the second, from one corner of the deck, and z is measured from the floor. They give the carton's corner that's lowest in all three. `load` is the weight that rests on the carton.
 
 | Option | Meaning | Default |
 |-|-|-|
@@ -38,7 +40,9 @@ x runs along the pallet's length and y along its width, from one corner of the d
 
 Use one unit for all lengths and one for all weights, such as mm and kg, or inches and pounds. A number may have three decimal places. Lengths go up to 100,000 and weights up to 10,000,000. A job is refused if its best plain grid holds more than 1000000 cartons, within all of its limits.
 
-It exits with 0 if it found a load, 1 if not even one carton fits, 2 for a wrong option or a job that's too large, 3 if the output couldn't be written, and 141 if its reader went away, as after `| head`. An ordinary job takes under a second, and a million cartons take several seconds and about 200 MB. The time also grows with the number of contacts, so it can be minutes if very thin cartons cross, each resting on thousands of others.
+It exits with 0 if it found a load, 1 if not even one carton fits, 2 for a wrong option or a job that's too large, 3 if the output couldn't be written, and 141 if its reader went away, as after `| head`.
+
+It searches up to four orders of the sides at once, on as many cores. On four, an ordinary job takes under a second, or about two if a layer has hundreds of cartons, and a million cartons take 3 to 10 seconds and 200 MB to 1 GB. On one core it takes up to four times as long. The time also grows with the number of contacts, so it can be minutes if very thin cartons cross, each resting on thousands of others.
 
 ## What's proved, and what's tested
 src/rules.stet states the rules. The proofs cover any job, but only calls that return.
@@ -53,6 +57,9 @@ src/rules.stet states the rules. The proofs cover any job, but only calls that r
 The first four are checked on every call. What's proved is that the check lets no unsafe stack through, and that the search can't return a stack without it.
 
 **These are proved too:**
+- Swapping the pallet's sides, the carton's length and width, or both, changes neither the count, the number of layers nor the most overhang. The count is the highest that the search finds in any of those orders. A load from another order is turned to suit the job and checked again, and that it passes is only tested.
+- No search is made for a support above 0 and at most 1, or for a job with a valid plain grid of over a million cartons. That other jobs aren't refused is only tested.
+- When it exits with 1 or 2, it has printed no load, and has reported an error. The error's words are only tested.
 - The best plain grid always passes the check, and laying it out always ends and never panics.
 - The check accepts every safe stack, unless rounding its shares up takes a load over the crush limit.
 - The list that the table and the JSON are made from has each checked carton once, with its layer, position and size, and its support rounded down. Its load is the one that was checked, to the nearest 0.001, so the exact load is less than 0.0005 above it.
@@ -65,5 +72,5 @@ The first four are checked on every call. What's proved is that the check lets n
 - The text of the report and the JSON. Every figure is worked out again from the printed positions, and the drawings are read back and compared with the cartons.
 - That a printed load is above the exact one by no more than NOTES.md allows, and that the count given for the best plain grid isn't too high.
 - How dense the layers are. On small decks they match a search of every guillotine cut, and on six hard pinwheel decks they hold the most that's possible.
-- That tall, narrow and thin-carton jobs take seconds. Nothing about time is proved.
-- That the check, the search and the printing finish without a panic, up to a million cartons. Overflow is checked at run time, so it would stop the program and not give a wrong answer. Nothing caps the count, so a job of far more cartons can run out of memory.
+- That ordinary jobs take under two seconds, and that tall, narrow and thin-carton jobs take seconds. Nothing about time is proved.
+- That the check, the search and the printing finish without a panic, up to a million cartons. Overflow is checked at run time, so it would stop the program and not give a wrong answer. Only the plain grid's count is capped, so a job whose upper layers are far wider than the deck can still run out of memory.
