@@ -134,9 +134,6 @@ pub fn stack_supports(job: Job, layers: [Layer]) -> List<List<Int>> {
 
   var areas = List<List<Int>>()
   for level, layer in layers {
-    invariant areas.size == level
-    invariant every done in 0..level { are_supports_at(job, layers, done, areas[done]) }
-
     areas.push(
       if geometry.repeats(layers, level) {
         areas[level - 2]

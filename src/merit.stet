@@ -30,6 +30,8 @@ pub fn Merit.of(job: Job, layers: [Layer]) -> Merit {
   var fullness = 0, interlock = 0, bridging = List.filled(layers.size, 0)
   for level in 1..layers.size {
     invariant fullness == rules.cartons_below_top(layers[..min(level, layers.size)])
+
+    // `interlock` is the total so far, and `bridging` has each layer's part of it.
     invariant interlock == rules.bridging_cartons(layers[..min(level, layers.size)])
     invariant every done in 1..min(level, layers.size) {
       bridging[done]

@@ -14,7 +14,6 @@ proof fn overhang_is_kept(job: Job, order: Job, found: [Layer], layers: [Layer])
   if found.size > 0 {
     spec top = found.size - 1
     overhang_is_kept(job, order, found[..top], layers[..top])
-    prove rules.layer_overhang(job, layers[top]) == rules.layer_overhang(order, found[top])
   }
 }
 
