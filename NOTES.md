@@ -1,21 +1,27 @@
 # Notes
 
 ## Open questions about the spec
-- **Should a job be refused if its load is huge, though its plain grid isn't?** We assume not, since the limit is on the plain grid, and no job may lose cartons. With overhang and little support, upper layers can be far wider than the deck, so such a job can still run out of memory. `--carton 100x1x0.01 --weight 0.001 --crush 10000 --pallet 1x1 --max-height 100 --max-weight 10000 --overhang 1000 --support 0` has a plain grid of 40000, and gets 6448713 cartons in 1.5 GB.
+None.
 
 ## Rules that must always hold
 1. No two cartons overlap.
 2. No carton sticks out past the pallet's edge by more than I allowed.
-3. Every carton has at least the share of its base supported that I asked for, and none floats.
-4. No carton carries more than its crush limit, counting all the weight from above, with each carton's load divided among its supporters by contact area.
+3. Every carton has at least the share that I asked for of the face that it rests on supported, and none floats.
+4. No carton carries more than the crush limit for the way that it's placed, counting all the weight from above, with each carton's load divided among its supporters by contact area.
 5. The load is never taller or heavier than the pallet's limits.
-6. I never get fewer cartons than the best valid plain grid holds.
+6. I never get fewer cartons than the best valid plain grid holds, in any way up that I allowed.
 7. The report gives every carton's position, and those are the positions that were checked.
 8. I get the same count whichever side of the pallet, or of the carton's base, I give first.
 9. A job that's refused prints no load, and says why.
+10. No carton is placed a way up that I didn't allow.
+11. Allowing one more way up never gives me fewer cartons, unless the job is then refused.
+12. No carton is laid down unless the load holds more than I'd get with all of them upright.
+13. I never get fewer cartons than I would by retyping the carton in a way up that I allowed, with that way's limit.
 
 ## Other rules that a user would notice
-- Cartons stay upright, and only turn by a quarter on their base.
+- Cartons only turn by a quarter on the face that they rest on.
+- A plain grid is all one way up.
+- Only the plain grid's count is capped. With overhang and little support, upper layers can be far wider than the deck, so a job that isn't refused can still run out of memory.
 - A carton's own weight doesn't count against its crush limit.
 - The deck is solid and supports the bottom layer. The part of a base that overhangs it isn't supported.
 - The top layer may be incomplete, in a plain grid too.
@@ -24,9 +30,9 @@
 - Tipping isn't checked.
 - A value that's exactly at its limit is allowed, except that rounding may err on the safe side at exactly the crush limit. Loads are rounded up by less than a ten-billionth of a carton's weight at each contact, which can cost an interlocked stack a carton or two. Columns are always exact.
 - Very thin cartons that cross may be slow, and a looser limit may now and then find a carton fewer.
-- Among loads with as many cartons, the one with the fewest layers wins, then the least overhang, then the fullest lower layers, and then the most cartons that bridge two or more below. A load that the search didn't try may be better.
+- Among loads with as many cartons, the one with the most upright wins, then the fewest layers, then the least overhang, then the fullest lower layers, and then the most cartons that bridge two or more below. A load that the search didn't try may be better.
 - A lower layer may have gaps too, where a pattern's carton would lack support.
 - The load that's printed is rounded to the nearest 0.001, and the support is rounded down.
 - No count in the report has a separator.
-- The search is limited by work and not by time, so a job gets the same answer on every machine. Large layers get fewer patterns, and a job with room for over 20,000 cartons in one layer gets its best plain grid, with at most some cartons that straddle it on top.
-- Layers aren't drawn if a carton's short side is under a thirtieth of the deck's longer side, counting any overhang.
+- The search is limited by work and not by time, so a job gets the same answer on every machine. Large layers get fewer patterns, and a job with room for over 20,000 cartons in one layer gets only plain grids that way up, with at most some cartons that straddle them on top.
+- A layer isn't drawn if the short side of the face that its cartons rest on is under a thirtieth of the deck's longer side, counting any overhang.
