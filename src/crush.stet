@@ -115,12 +115,18 @@ pub fn share(load: Int, contact: Int, support: Int) -> Int {
   Int((i128(load) * contact + support - 1) / support)
 }
 
+pub spec fn is_within_limit(job: Job, load: Int) -> Bool {
+  load * job.carton.weight <= job.carton.crush_limit * parts_per_carton
+}
+
 pub fn is_bearable(job: Job, load: Int) -> Bool {
   i128(load) * job.carton.weight <= i128(job.carton.crush_limit) * parts_per_carton
 }
 
-pub fn are_bearable(job: Job, carried: [List<Int>]) -> Bool {
-  carried.all(layer => layer.all(load => is_bearable(job, load)))
+pub fn are_bearable(job: Job, carried: [Int]) -> Bool {
+  claim result == every load in carried { is_within_limit(job, load) }
+
+  carried.all(load => is_bearable(job, load))
 }
 
 pub spec fn is_nearest_weight(job: Job, load: Int, weight: Int) -> Bool {

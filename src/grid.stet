@@ -159,7 +159,7 @@ fn Grid.shrunk_to(self, count: Int) -> Grid {
 // Returns the layers of the best valid plain grid.
 pub fn best_stack(job: Job) -> List<Layer> {
   claim rules.is_no_fewer_than_any_grid(job, rules.total_cartons(result))
-  claim inspection.is_acceptable(job, result)
+  claim inspection.is_acceptable_upright(job, result)
   claim never panics
   claim terminates
   claim rules.total_cartons(result) == best_count(job)

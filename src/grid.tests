@@ -5,7 +5,7 @@ import ./samples { RealJob, SmallJob, roomy_job, straight }
 fn check_best_grid(job: Job) {
   layers = best_stack(job)
   expect model.is_valid(job, layers)
-  expect inspection.inspect(job, layers).count() == model.best_grid_count(job)
+  expect inspection.inspect_upright(job, layers).count() == model.best_grid_count(job)
 }
 
 test "the best grid is valid, and as large as any that a model finds" (small: SmallJob) {
@@ -32,5 +32,5 @@ test "tiny, heavy cartons on a huge deck are quick" {
   var job = roomy_job()
   job.pallet.length = 100_000_000
   job.pallet.width = 100_000_000
-  expect inspection.inspect(job, best_stack(job)).count() == 1000
+  expect inspection.inspect_upright(job, best_stack(job)).count() == 1000
 }

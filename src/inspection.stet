@@ -3,10 +3,11 @@
 import ./contacts { Index }
 import ./crush
 import ./geometry { Layer, Rect }
-import ./job { Job }
+import ./job { Job, Way }
 import ./rules
 
 pub type Fault =
+  | wrong_way
   | too_tall
   | too_heavy
   | empty_layer
@@ -19,19 +20,25 @@ pub type Fault =
 pub type Load {
   pub readonly job: Job,
   pub readonly layers: List<Layer>,       // from the bottom up
+  pub readonly ways: List<Way>,           // which way up each layer's cartons are
   pub readonly carried: List<List<Int>>,  // the load on each carton, as `crush.loads` gives it
 }
-  claim rules.is_within_limits(@job, @layers)
+  claim @ways.size == @layers.size and every way in @ways { rules.is_allowed(@job, way) }
+  claim rules.is_within_limits(@job, @layers, rules.height_of(@job, @ways))
   claim every layer in @layers { layer.size > 0 }  // An empty one would add to the printed height.
-  claim every level in 0..@layers.size { rules.is_sound_layer(@job, @layers, level) }
   claim every level in 0..@layers.size {
-    every base in @layers[level] { rules.is_uncrushed(@job, @layers, level, base) }
+    rules.is_sound_layer(rules.retyped(@job, @ways[level]), @layers, level)
+  }
+  claim every level in 0..@layers.size {
+    every base in @layers[level] {
+      rules.is_uncrushed(rules.retyped(@job, @ways[level]), @layers, level, base)
+    }
   }
   claim @carried.size == @layers.size
     and every level in 0..@layers.size { crush.are_loads_at(@layers, level, @carried[level]) }
-  claim every layer in @carried {
-    every load in layer {
-      load * @job.carton.weight <= @job.carton.crush_limit * crush.parts_per_carton
+  claim every level in 0..@layers.size {
+    every load in @carried[level] {
+      crush.is_within_limit(rules.retyped(@job, @ways[level]), load)
     }
   }
 
@@ -40,41 +47,79 @@ pub fn carton_count(layers: [Layer]) -> Int { layers.sum(layer => layer.size) }
 pub fn Load.count(self) -> Int { carton_count(@layers) }
 
 // These are the spec's rules, except that loads are rounded up.
-pub spec fn is_acceptable(job: Job, layers: [Layer]) -> Bool {
-  rules.is_within_limits(job, layers)
+pub spec fn is_acceptable(job: Job, layers: [Layer], ways: [Way]) -> Bool {
+  ways.size == layers.size
+    and (every way in ways { rules.is_allowed(job, way) })
+    and rules.is_within_limits(job, layers, rules.height_of(job, ways))
     and (every layer in layers { layer.size > 0 })
-    and (every level in 0..layers.size { rules.is_sound_layer(job, layers, level) })
+    and (every level in 0..layers.size {
+      rules.is_sound_layer(rules.retyped(job, ways[level]), layers, level)
+    })
     and every level in 0..layers.size {
-      every base in layers[level] {
-        crush.load_rounded_up(layers, level, base) * job.carton.weight
-          <= job.carton.crush_limit * crush.parts_per_carton
-      }
+      bears_its_load(rules.retyped(job, ways[level]), layers, level)
     }
 }
 
-pub fn inspect(job: Job, take layers: List<Layer>) -> Load {
-  claim succeeds == is_acceptable(job, old layers)
-  claim if succeeds { result.job == job and result.layers == old layers }
+pub spec fn is_acceptable_upright(job: Job, layers: [Layer]) -> Bool {
+  rules.is_within_limits(job, layers, layers.size * job.carton.height)
+    and (every layer in layers { layer.size > 0 })
+    and (every level in 0..layers.size { rules.is_sound_layer(job, layers, level) })
+    and every level in 0..layers.size { bears_its_load(job, layers, level) }
+}
 
-  if layers.size > job.layers_by_height() { fail Fault.too_tall }
+pub spec fn bears_its_load(job: Job, layers: [Layer], level: Int) -> Bool {
+  0 <= level < layers.size and every base in layers[level] {
+    crush.is_within_limit(job, crush.load_rounded_up(layers, level, base))
+  }
+}
+
+pub fn inspect(job: Job, take layers: List<Layer>, take ways: List<Way>) -> Load {
+  require ways.size == layers.size
+  claim succeeds == is_acceptable(job, old layers, old ways)
+  claim if succeeds {
+    result.job == job and result.layers == old layers and result.ways == old ways
+  }
+
+  if not ways.all(way => job.allows(way)) { fail Fault.wrong_way }
+  if job.height_of(ways) > job.headroom() { fail Fault.too_tall }
   if carton_count(layers) > job.cartons_by_weight() { fail Fault.too_heavy }
   if layers.any(layer => layer.is_empty()) { fail Fault.empty_layer }
   for level, layer in layers {
-    if geometry.repeats(layers, level) { continue }
-    check_placement(job, layer)
+    if geometry.repeats(layers, level) and ways[level] == ways[level - 2] { continue }
+    retyped = job.retyped(ways[level])
+    check_placement(retyped, layer)
     check_no_overlap(layer)
-    check_support(job, layers[..level], layer)
+    check_support(retyped, layers[..level], layer)
   }
 
   carried = crush.loads(job, layers)
-  if not crush.are_bearable(job, carried) { fail Fault.crushed }
-  prove every level in 0..layers.size {
-    every at in 0..layers[level].size { rules.is_uncrushed(job, layers, level, layers[level][at]) }
-  } by {
-    crush.bearable_is_uncrushed(job, layers, level, layers[level][at])
+  for level, way in ways {
+    if not crush.are_bearable(job.retyped(way), carried[level]) { fail Fault.crushed }
   }
 
-  Load { job, layers, carried }
+  prove every level in 0..layers.size {
+    every at in 0..layers[level].size {
+      rules.is_uncrushed(rules.retyped(job, ways[level]), layers, level, layers[level][at])
+    }
+  } by {
+    crush.bearable_is_uncrushed(rules.retyped(job, ways[level]), layers, level, layers[level][at])
+  }
+
+  Load { job, layers, ways, carried }
+}
+
+pub fn inspect_upright(job: Job, take layers: List<Layer>) -> Load {
+  claim succeeds == is_acceptable_upright(job, old layers)
+  claim if succeeds {
+    result.job == job and result.layers == old layers and result.is_upright()
+  }
+
+  ways = List.filled(layers.size, Way.upright)
+  inspect(job, layers, ways)
+}
+
+pub spec fn Load.is_upright(self) -> Bool {
+  every way in @ways { way == :upright }
 }
 
 fn check_placement(job: Job, layer: [Rect]) {

@@ -22,12 +22,22 @@ pub fn number(thousandths: Int) -> Text {
   Thousandths.units(thousandths).text().without_trailing_zeros()
 }
 
+// On its side, the shorter of a carton's length and width is vertical, and on its end the longer.
+pub table Way | label: Str {
+  upright     | "upright"
+  side        | "on side"
+  end         | "on end"
+}
+
+// A carton may only be laid down in a way that has a crush limit.
 pub data Carton {
   length: Length,
   width: Length,
   height: Length,
   weight: Weight,
   crush_limit: Allowance,
+  side_crush_limit: Allowance? = none,
+  end_crush_limit: Allowance? = none,
 }
 
 // The limits include the pallet's own height and weight.
@@ -46,6 +56,49 @@ pub fn Carton.long_side(self) -> Length { max(@length, @width) }
 pub fn Carton.short_side(self) -> Length { min(@length, @width) }
 pub fn Carton.base_area(self) -> Int { @length * @width }
 
+fn Carton.limit_for(self, way: Way) -> Allowance? {
+  match way {
+    :upright => @crush_limit
+    :side => @side_crush_limit
+    :end => @end_crush_limit
+  }
+}
+
+pub fn Job.allows(self, way: Way) -> Bool {
+  claim result == rules.is_allowed(self, way)
+
+  @carton.limit_for(way) is not none
+}
+
+// Returns the job for a carton that's upright when this one is `way` up, and has no other way.
+pub fn Job.retyped(self, way: Way) -> Job {
+  require @allows(way)
+  claim result == rules.retyped(self, way)
+
+  (length, width, height) = match way {
+    :upright => (@carton.length, @carton.width, @carton.height)
+    :side => (@carton.long_side(), @carton.height, @carton.short_side())
+    :end => (@carton.short_side(), @carton.height, @carton.long_side())
+  }
+
+  crush_limit = @carton.limit_for(way) else panic("a way that's allowed has a limit")
+  Job { ..self, carton: Carton { length, width, height, weight: @carton.weight, crush_limit } }
+}
+
+// Returns the height of layers that are these ways up, without the pallet's own.
+pub fn Job.height_of(self, ways: [Way]) -> Int {
+  claim result == rules.height_of(self, ways)
+
+  var height = 0
+  for level, way in ways {
+    invariant height == rules.height_of(self, ways[..level])
+
+    height += @retyped(way).carton.height
+  }
+
+  height
+}
+
 // Returns the job as it would be given with either side of the deck first, and either side of the
 // carton's base. It begins with the job itself.
 pub fn Job.in_each_order(self) -> List<Job> {
@@ -61,9 +114,9 @@ pub fn Job.in_each_order(self) -> List<Job> {
   jobs
 }
 
-pub fn Job.layers_by_height(self) -> Size {
-  max(@pallet.height_limit - @pallet.deck_height, 0) / @carton.height
-}
+pub fn Job.headroom(self) -> Margin { max(@pallet.height_limit - @pallet.deck_height, 0) }
+
+pub fn Job.layers_by_height(self) -> Size { @headroom() / @carton.height }
 
 pub fn Job.cartons_by_weight(self) -> Size {
   max(@pallet.weight_limit - @pallet.weight, 0) / @carton.weight

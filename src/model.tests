@@ -1,7 +1,7 @@
 // The spec's rules in their slowest and plainest form. This calls none of the program's functions.
 import big { Integer }
 import ./geometry { Layer, Rect }
-import ./job { Job }
+import ./job { Job, Way }
 
 data Fraction { numerator: Integer, denominator: Integer }
 
@@ -37,6 +37,32 @@ fn shared_area(a: Rect, b: Rect) -> Int {
     * max(0, min(a.y + a.width, b.y + b.width) - max(a.y, b.y))
 }
 
+// Returns the job as its owner would retype it for this way up, or none if that isn't allowed.
+pub fn tipped(job: Job, way: Way) -> Job? {
+  var carton = job.carton
+  if way != :upright {
+    carton.crush_limit = try if way == :side {
+      carton.side_crush_limit
+    } else {
+      carton.end_crush_limit
+    }
+
+    if (carton.length < carton.width) == (way == :side) {
+      swap(edit carton.length, edit carton.height)
+    } else {
+      swap(edit carton.width, edit carton.height)
+    }
+  }
+
+  carton.side_crush_limit = none
+  carton.end_crush_limit = none
+  Job { ..job, carton }
+}
+
+pub fn layer_jobs(job: Job, ways: [Way]) -> List<Job> {
+  ways.map(way => tipped(job, way) else panic("{way} isn't allowed"))
+}
+
 fn is_placed_well(job: Job, layer: [Rect], below: [Rect], base: Rect) -> Bool {
   carton = job.carton
   support = below.sum(other => shared_area(base, other))
@@ -67,13 +93,18 @@ fn exact_loads(job: Job, layers: [Layer]) -> List<List<Fraction>> {
   carried
 }
 
-fn crushes_a_carton(job: Job, layers: [Layer]) -> Bool {
-  exact_loads(job, layers).any(layer => layer.any(load => load.exceeds(job.carton.crush_limit)))
+fn crushes_a_carton(job: Job, layers: [Layer], ways: [Way]) -> Bool {
+  jobs = layer_jobs(job, ways)
+  for level, loads in exact_loads(job, layers) {
+    if loads.any(load => load.exceeds(jobs[level].carton.crush_limit)) { return true }
+  }
+
+  false
 }
 
 // Returns whether a carton is over its limit if each share is rounded up to a whole part, of which
 // a carton weighs `parts`. Every carton has to be supported.
-pub fn crushes_when_rounded_up(job: Job, layers: [Layer], parts: Int) -> Bool {
+pub fn crushes_when_rounded_up(job: Job, layers: [Layer], ways: [Way], parts: Int) -> Bool {
   var carried = layers.map(layer => layer.map(_ => 0))
   for level in reverse 1..layers.size {
     for at, upper in layers[level] {
@@ -85,7 +116,12 @@ pub fn crushes_when_rounded_up(job: Job, layers: [Layer], parts: Int) -> Bool {
     }
   }
 
-  carried.any(layer => layer.any(load => load * job.carton.weight > job.carton.crush_limit * parts))
+  for level, own in layer_jobs(job, ways) {
+    limit = own.carton.crush_limit * parts
+    if carried[level].any(load => load * job.carton.weight > limit) { return true }
+  }
+
+  false
 }
 
 // Returns the least and the most that may be printed as each carton's load. They only differ if the
@@ -134,19 +170,25 @@ pub fn amount(count: Int, noun: Str) -> Text {
 }
 
 pub fn is_valid(job: Job, layers: [Layer]) -> Bool {
+  is_valid_with_ways(job, layers, layers.map(_ => Way.upright))
+}
+
+pub fn is_valid_with_ways(job: Job, layers: [Layer], ways: [Way]) -> Bool {
   if layers.is_empty() { return true }
+  if ways.any(way => tipped(job, way) is none) { return false }
+  jobs = layer_jobs(job, ways)
   pallet = job.pallet
-  if pallet.deck_height + layers.size * job.carton.height > pallet.height_limit { return false }
+  if pallet.deck_height + jobs.sum(own => own.carton.height) > pallet.height_limit { return false }
   count = layers.sum(layer => layer.size)
   if pallet.weight + count * job.carton.weight > pallet.weight_limit { return false }
   var below: Layer = [Rect { x: 0, y: 0, length: pallet.length, width: pallet.width }]
-  for layer in layers {
+  for level, layer in layers {
     if layer.is_empty() { return false }
-    if not layer.all(base => is_placed_well(job, layer, below, base)) { return false }
+    if not layer.all(base => is_placed_well(jobs[level], layer, below, base)) { return false }
     below = layer
   }
 
-  not crushes_a_carton(job, layers)
+  not crushes_a_carton(job, layers, ways)
 }
 
 // Returns the places where a line of cartons may start. That's all of them in a small job. A real

@@ -1,7 +1,46 @@
 // The spec's rules, as claims use them. None of this runs, and it calls none of the code that it
 // judges.
 import ./geometry { Layer, Rect }
-import ./job { Carton, Job, Pallet }
+import ./job { Carton, Job, Pallet, Way }
+
+pub spec fn is_allowed(job: Job, way: Way) -> Bool {
+  match way {
+    :upright => true
+    :side => job.carton.side_crush_limit is not none
+    :end => job.carton.end_crush_limit is not none
+  }
+}
+
+// Returns the job with its carton's sizes and crush limit as they are when it's `way` up. The rules
+// that take no way are about upright cartons, and any other is judged by its retyped job.
+pub spec fn retyped(job: Job, way: Way) -> Job {
+  Carton { length, width, height, weight, crush_limit, side_crush_limit, end_crush_limit } =
+    job.carton
+  (longer, shorter) = (max(length, width), min(length, width))
+  carton = match way {
+    :upright => Carton { length, width, height, weight, crush_limit }
+    :side => Carton {
+      length: longer,
+      width: height,
+      height: shorter,
+      weight,
+      crush_limit: side_crush_limit else 0,
+    }
+    :end => Carton {
+      length: shorter,
+      width: height,
+      height: longer,
+      weight,
+      crush_limit: end_crush_limit else 0,
+    }
+  }
+
+  Job { ..job, carton }
+}
+
+pub spec fn height_of(job: Job, ways: [Way]) -> Int {
+  ways.sum(way => retyped(job, way).carton.height)
+}
 
 pub spec fn shared_area(a: Rect, b: Rect) -> Int {
   claim result >= 0
@@ -97,10 +136,10 @@ pub spec fn is_sound_layer(job: Job, layers: [Layer], level: Int) -> Bool {
 pub spec fn total_cartons(layers: [Layer]) -> Int { layers.sum(layer => layer.size) }
 
 // A pallet that's over a limit by itself gets nothing.
-pub spec fn is_within_limits(job: Job, layers: [Layer]) -> Bool {
+pub spec fn is_within_limits(job: Job, layers: [Layer], height: Int) -> Bool {
   pallet = job.pallet
   count = total_cartons(layers)
-  (layers.size == 0 or pallet.deck_height + layers.size * job.carton.height <= pallet.height_limit)
+  (layers.size == 0 or pallet.deck_height + height <= pallet.height_limit)
     and (count == 0 or pallet.weight + count * job.carton.weight <= pallet.weight_limit)
 }
 

@@ -63,6 +63,16 @@ pub fn SmallJob.job(self) -> Job {
   }
 }
 
+// The generated limits for the other ways up of a SmallJob's carton.
+pub data SmallLimits { side: Crush?, end: Crush? }
+
+pub fn SmallJob.with_ways(self, limits: SmallLimits) -> Job {
+  var job = @job()
+  job.carton.side_crush_limit = limits.side
+  job.carton.end_crush_limit = limits.end
+  job
+}
+
 // Returns the same job in units so small that its numbers are near the ends of their ranges.
 pub fn SmallJob.magnified(self) -> Job {
   (by_length, by_weight) = (2_000_003, 999_007)

@@ -45,7 +45,9 @@ pub fn best_load(job: Job) -> Load {
   }
 
   proof overhang_is_kept(job, load.job, load.layers, layers)
-  inspection.inspect(job, layers) catch _ { panic("the order of the sides makes no load unsafe") }
+  inspection.inspect_upright(job, layers) catch _ {
+    panic("the order of the sides makes no load unsafe")
+  }
 }
 
 spec fn has_figures(load: Load, merit: Merit) -> Bool {
@@ -88,7 +90,7 @@ pub proof fn order_of_sides_is_ignored(a: Job, b: Job) {
 fn Search.run(job: Job) -> Search {
   claim result.job == job
 
-  plain = inspection.inspect(job, grid.best_stack(job)) catch _ {
+  plain = inspection.inspect_upright(job, grid.best_stack(job)) catch _ {
     prove false  // No job gets here, since the best plain grid always passes.
     panic("a plain grid is valid")
   }
@@ -151,7 +153,7 @@ fn Search.try_toppings(edit self, bottoms: [Layer], uppers: [Layer]) {
 fn Search.top_off(edit self, body: [Layer], uppers: [Layer]) {
   top = body.last() else return
   if body.size == @job.layers_by_height() or @best.count() == @job.cartons_by_weight() { return }
-  load = inspection.inspect(@job, copy body) catch _ { return }
+  load = inspection.inspect_upright(@job, copy body) catch _ { return }
   for pattern in topping.straddling(@job, top) + uppers {
     if @effort_left <= 0 { break }
     if load.count() + pattern.size <= @best.count() { continue }
@@ -187,7 +189,7 @@ fn Search.try_each<T>(edit self, choices: [T], build: fn(T) -> List<Layer>) {
 // layers. Taking one off never adds to a load, so the most that pass can be found by halving.
 fn Search.offer(edit self, layers: [Layer]) {
   claim @best == old @best or rules.is_better(@job, @best.layers, (old @best).layers)
-  claim if inspection.is_acceptable(@job, layers) {
+  claim if inspection.is_acceptable_upright(@job, layers) {
     not rules.is_better(@job, layers, @best.layers)
   }
 
@@ -204,7 +206,7 @@ fn Search.offer(edit self, layers: [Layer]) {
 fn Search.settle(edit self, layers: [Layer]) -> Bool {
   claim @job == old @job
   claim @best == old @best or rules.is_better(@job, @best.layers, (old @best).layers)
-  claim if inspection.is_acceptable(@job, layers) {
+  claim if inspection.is_acceptable_upright(@job, layers) {
     result and not rules.is_better(@job, layers, @best.layers)
   }
 
@@ -212,7 +214,7 @@ fn Search.settle(edit self, layers: [Layer]) -> Bool {
   @effort_left -= effort_to_inspect(@job, layers)
   merit = Merit.of(@job, layers)
   if merit <= @best_merit { return true }
-  @best = inspection.inspect(@job, copy layers) catch _ { return false }
+  @best = inspection.inspect_upright(@job, copy layers) catch _ { return false }
   @best_merit = merit
   true
 }

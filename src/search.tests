@@ -149,7 +149,7 @@ test "a stack that's too tall for its cartons is kept at the greatest height tha
   pattern = patterns.candidates(job)[0]
   safe_height = each(1..=9)
   job.carton.crush_limit = 10 * (safe_height - 1)
-  plain = inspection.inspect(job, grid.best_stack(job))
+  plain = inspection.inspect_upright(job, grid.best_stack(job))
   var search = Search { job, best_merit: Merit.of(job, plain.layers), best: plain }
   search.offer(List.filled(safe_height + each(0..=9), pattern))
   expect search.best.layers == List.filled(safe_height, pattern)
