@@ -70,6 +70,14 @@ pub fn Job.allows(self, way: Way) -> Bool {
   @carton.limit_for(way) is not none
 }
 
+pub fn Job.allowed_ways(self) -> List<Way> {
+  claim every way: Way { result.has(way) == rules.is_allowed(self, way) }
+
+  Way.all.filter(way => @allows(way))
+}
+
+pub fn Job.allows_laying(self) -> Bool { @allows(:side) or @allows(:end) }
+
 // Returns the job for a carton that's upright when this one is `way` up, and has no other way.
 pub fn Job.retyped(self, way: Way) -> Job {
   require @allows(way)
@@ -112,6 +120,17 @@ pub fn Job.in_each_order(self) -> List<Job> {
   jobs.push_unique(Job { ..self, pallet })
   jobs.push_unique(Job { ..self, carton, pallet })
   jobs
+}
+
+pub fn Job.with_long_sides_first(self) -> Job {
+  claim rules.is_same_job(self, result)
+
+  (length, width) = (max(@pallet.length, @pallet.width), min(@pallet.length, @pallet.width))
+  Job {
+    ..self,
+    carton: Carton { ..@carton, length: @carton.long_side(), width: @carton.short_side() },
+    pallet: Pallet { ..@pallet, length, width },
+  }
 }
 
 pub fn Job.headroom(self) -> Margin { max(@pallet.height_limit - @pallet.deck_height, 0) }

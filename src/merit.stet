@@ -1,7 +1,7 @@
 // Says which of two safe stacks is the better one.
 import ./contacts { Index }
 import ./geometry { Layer, Rect }
-import ./inspection { carton_count }
+import ./inspection { Load, carton_count }
 import ./job { Job }
 import ./rules
 
@@ -55,6 +55,31 @@ pub fn Merit.of(job: Job, layers: [Layer]) -> Merit {
     fullness,
     interlock,
   }
+}
+
+// Loads that may differ in their ways up are compared by this.
+pub data Rank { count: Int, upright: Int, merit: Merit }
+
+pub Rank is Ordered
+
+pub spec fn Rank.measures(self, load: Load) -> Bool {
+  @count == rules.total_cartons(load.layers)
+    and @upright == rules.upright_cartons(load.layers, load.ways)
+    and @merit.measures(load.job, load.layers)
+}
+
+pub fn Rank.of(load: Load) -> Rank {
+  claim result.measures(load)
+
+  var upright = 0
+  for level, way in load.ways {
+    invariant upright
+      == range_list(0, level).sum(done => rules.upright_at(load.layers, load.ways, done))
+
+    if way == :upright { upright += load.layers[level].size }
+  }
+
+  Rank { count: load.count(), upright, merit: Merit.of(load.job, load.layers) }
 }
 
 fn bridging_count(lower: [Rect], upper: [Rect]) -> Int {

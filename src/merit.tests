@@ -14,3 +14,15 @@ test "each rule outranks those after it" {
   expect Merit.of(roomy_job(), better.map(xs => row(xs)))
     > Merit.of(roomy_job(), worse.map(xs => row(xs)))
 }
+
+test "more cartons outrank more upright, and more upright outrank fewer layers" {
+  var job = roomy_job()
+  job.carton.height = 2
+  job.carton.side_crush_limit = 1000
+  ranks = [
+    inspection.inspect(job, [row([0, 4])], [:side]),
+    inspection.inspect(job, [row([0]), row([0])], [:side, :upright]),
+    inspection.inspect(job, [row([0, 4, 8])], [:side]),
+  ].map(load => Rank.of(load))
+  expect ranks[0] < ranks[1] < ranks[2]
+}

@@ -204,7 +204,15 @@ pub spec fn bridging_cartons(layers: [Layer]) -> Int {
     + layers[layers.size - 1].count(base => supporter_count(below, base) >= 2)
 }
 
-// Says that the stack `a` wins over `b`, by the order in NOTES.md.
+pub spec fn upright_cartons(layers: [Layer], ways: [Way]) -> Int {
+  range_list(0, layers.size).sum(level => upright_at(layers, ways, level))
+}
+
+pub spec fn upright_at(layers: [Layer], ways: [Way], level: Int) -> Int {
+  if 0 <= level < layers.size and ways.get(level) == :upright { layers[level].size } else { 0 }
+}
+
+// Says that the stack `a` wins over `b` by the order in NOTES.md, leaving aside their ways up.
 pub spec fn is_better(job: Job, a: [Layer], b: [Layer]) -> Bool {
   if total_cartons(a) != total_cartons(b) {
     total_cartons(a) > total_cartons(b)
@@ -229,6 +237,18 @@ pub spec fn is_same_job(a: Job, b: Job) -> Bool {
       carton: Carton { ..a.carton, length: carton.length, width: carton.width },
       pallet: Pallet { ..a.pallet, length: pallet.length, width: pallet.width },
     }
+}
+
+pub spec fn is_same_pallet(a: Pallet, b: Pallet) -> Bool {
+  b == a or b == Pallet { ..a, length: a.width, width: a.length }
+}
+
+// Says that `more` is `job`, except that it may allow more ways up.
+pub spec fn only_adds_ways(job: Job, more: Job) -> Bool {
+  (fewer, others) = (job.carton, more.carton)
+  retyped(job, :upright) == retyped(more, :upright)
+    and (fewer.side_crush_limit is none or fewer.side_crush_limit == others.side_crush_limit)
+    and (fewer.end_crush_limit is none or fewer.end_crush_limit == others.end_crush_limit)
 }
 
 spec fn is_same_pair(a: Int, b: Int, c: Int, d: Int) -> Bool {
@@ -286,5 +306,11 @@ pub spec fn is_valid_grid(job: Job, grid: PlainGrid) -> Bool {
 pub spec fn is_no_fewer_than_any_grid(job: Job, count: Int) -> Bool {
   every grid: PlainGrid {
     if is_valid_grid(job, grid) { count >= grid.count }
+  }
+}
+
+pub spec fn is_no_fewer_in_any_way(job: Job, count: Int) -> Bool {
+  every way: Way {
+    if is_allowed(job, way) { is_no_fewer_than_any_grid(retyped(job, way), count) }
   }
 }

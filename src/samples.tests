@@ -117,6 +117,15 @@ fn between(edit rng: random.Rng, low: Int, high: Int, round_step: Int) -> Int {
   low + rng.below((high - low) / step + 1) * step
 }
 
+// Allows both of the other ways up, each with a limit of its own.
+pub fn RealJob.with_ways(self) -> Job {
+  var job = @job(), rng = random.new(~@seed)
+  weight = job.carton.weight
+  job.carton.side_crush_limit = between(edit rng, 0, 8 * weight, weight)
+  job.carton.end_crush_limit = between(edit rng, 0, 8 * weight, weight)
+  job
+}
+
 pub fn RealJob.job(self) -> Job {
   var rng = random.new(@seed)
   (length, width, deck_height, pallet_weight) = real_pallets[rng.below(real_pallets.size)]

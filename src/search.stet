@@ -1,5 +1,5 @@
-// Looks for the best load. It starts from the best plain grid, and only gives up a load for a
-// better one that has passed inspection.
+// Looks for the best load of upright cartons. It starts from the best plain grid, and only gives up
+// a load for a better one that has passed inspection.
 part proofs/search
 
 import parallel
@@ -24,30 +24,45 @@ const mixed_bottoms = 16
 const topped_bottoms = 8
 
 type Search { job: Job, best: Load, best_merit: Merit, effort_left: Int = 0 }
-  claim @best.job == @job
+  claim @best.job == @job and @best.is_upright()
   claim @best_merit.measures(@job, @best.layers)
   claim rules.is_no_fewer_than_any_grid(@job, rules.total_cartons(@best.layers))
 
 // A search breaks ties and spends its effort by which side comes first. So there's one for each
 // order of the sides, and the best is kept. In a tie, that's the one for the job as it was given.
 pub fn best_load(job: Job) -> Load {
-  claim result.job == job
+  claim result.job == job and result.is_upright()
   claim rules.is_no_fewer_than_any_grid(job, rules.total_cartons(result.layers))
   claim best_search(job) returns _ and has_figures(result, best_search(job).best_merit)
 
-  load = best_search(job).best
+  suited_to(job, best_search(job).best)
+}
+
+// Returns a load that was found for another form of the job, turned to suit it and checked again.
+pub fn suited_to(job: Job, take load: Load) -> Load {
+  proved require rules.is_same_pallet(job.pallet, load.job.pallet)
+  claim result.job == job and result.ways == (old load).ways
+  claim have_same_figures(result, old load)
+
   if load.job == job { return load }
 
+  spec found = load
   layers = if load.job.pallet == job.pallet {
     load.layers
   } else {
     geometry.transposed(load.layers)
   }
 
-  proof overhang_is_kept(job, load.job, load.layers, layers)
-  inspection.inspect_upright(job, layers) catch _ {
-    panic("the order of the sides makes no load unsafe")
+  proof overhang_is_kept(job, found.job, found.layers, layers)
+  inspection.inspect(job, layers, load.ways) catch _ {
+    panic("the form in which a job is given makes no load unsafe")
   }
+}
+
+pub spec fn have_same_figures(a: Load, b: Load) -> Bool {
+  rules.total_cartons(a.layers) == rules.total_cartons(b.layers)
+    and a.layers.size == b.layers.size
+    and rules.most_overhang(a.job, a.layers) == rules.most_overhang(b.job, b.layers)
 }
 
 spec fn has_figures(load: Load, merit: Merit) -> Bool {

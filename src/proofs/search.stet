@@ -2,7 +2,7 @@
 part of search
 
 proof fn overhang_is_kept(job: Job, order: Job, found: [Layer], layers: [Layer]) {
-  require rules.is_same_job(job, order), layers.size == found.size
+  require rules.is_same_pallet(job.pallet, order.pallet), layers.size == found.size
   require if order.pallet == job.pallet {
     layers == found
   } else {

@@ -1,0 +1,55 @@
+import ./model
+import ./samples { RealJob, SmallJob, SmallLimits }
+
+fn checked_load(job: Job) -> Load {
+  Answer { load, upright_count } = best_answer(job)
+  expect model.is_valid_with_ways(job, load.layers, load.ways)
+  for way in Way.all {
+    retyped = model.tipped(job, way) else continue
+    alone = search.best_load(retyped)
+    expect load.count() >= alone.count()
+    if way == :upright {
+      expect upright_count == alone.count()
+      expect load.count() > upright_count
+        or (load.layers == alone.layers and load.ways == alone.ways)
+    }
+  }
+
+  load
+}
+
+test "the load is valid, beats each retyped job, and is only laid down for a gain" (
+  small: SmallJob,
+  limits: SmallLimits,
+) {
+  set_time_limit(120s)
+  _ = checked_load(small.with_ways(limits))
+}
+
+test "allowing one more way never loses a carton" (real: RealJob) {
+  set_time_limit(120s)
+  job = real.with_ways()
+  var no_side = job, no_end = job
+  no_side.carton.side_crush_limit = none
+  no_end.carton.end_crush_limit = none
+  count = checked_load(job).count()
+  for fewer in [no_side, no_end] {
+    answer = best_answer(fewer)
+    expect answer.upright_count <= answer.load.count() <= count
+  }
+}
+
+test "the order of the sides changes no count, ways or overhang" (real: RealJob) {
+  set_time_limit(120s)
+  var figures = Set<(Int, List<Way>, Int)>()
+  for (swaps_deck, swaps_carton) in [(false, false), (false, true), (true, false), (true, true)] {
+    var given = real.with_ways()
+    if swaps_deck { swap(edit given.pallet.length, edit given.pallet.width) }
+    if swaps_carton { swap(edit given.carton.length, edit given.carton.width) }
+    load = best_answer(given).load
+    expect model.is_valid_with_ways(given, load.layers, load.ways)
+    figures.add((load.count(), load.ways, model.most_overhang(given, load.layers)))
+  }
+
+  expect figures.size == 1
+}
