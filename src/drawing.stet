@@ -20,17 +20,24 @@ const glyphs: List<Text> = [
 // All of a load's layers are drawn in one frame, so that they line up.
 pub type Frame { deck: Rect, margin: Int, span: Int, columns: Int }
 
-// Returns none if the cartons are too small to draw.
-pub fn Frame.around(job: Job, layers: [Layer]) -> Frame? {
+// The frame has room for each layer that can be drawn. All of a layer's cartons are on one face.
+pub fn Frame.around(job: Job, layers: [Layer]) -> Frame {
   margin = geometry.most_overhang(job, layers)
   span = max(job.pallet.length, job.pallet.width) + 2 * margin
-  columns = max(min_columns, (4 * span).ceil_div(job.carton.short_side()))
-  if columns > max_columns {
-    none
-  } else {
-    Frame { deck: geometry.deck(job), margin, span, columns }
+  var columns = min_columns
+  for layer in layers {
+    needed = columns_needed(span, layer[0])
+    if needed <= max_columns { columns = max(columns, needed) }
   }
+
+  Frame { deck: geometry.deck(job), margin, span, columns }
 }
+
+fn columns_needed(span: Int, base: Rect) -> Int {
+  (4 * span).ceil_div(min(base.length, base.width))
+}
+
+pub fn Frame.can_draw(self, layer: [Rect]) -> Bool { columns_needed(@span, layer[0]) <= @columns }
 
 // A character is about twice as tall as it's wide, so a row covers twice what a column does.
 fn Frame.column(self, x: Int) -> Int { ((x + @margin) * @columns + @span / 2) / @span }

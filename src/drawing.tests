@@ -1,6 +1,6 @@
+import ./laying
 import ./model
 import ./samples { RealJob, SmallJob, roomy_job, straight, turned }
-import ./search
 
 test "draws cartons that meet, an overhanging one and the bare deck" {
   frame = Frame { deck: geometry.deck(roomy_job()), margin: 1, span: 14, columns: 28 }
@@ -69,11 +69,12 @@ fn check_picture(picture: Str, deck: Outline, cartons: [Outline]) {
 }
 
 fn check_drawings(job: Job) {
-  layers = search.best_load(job).layers
-  frame = Frame.around(job, layers) else panic("a generated job has large cartons")
+  layers = laying.best_answer(job).load.layers
+  frame = Frame.around(job, layers)
   margin = model.most_overhang(job, layers)
   deck = Rect { x: 0, y: 0, length: job.pallet.length, width: job.pallet.width }
   for layer in Set.of(layers) {
+    expect frame.can_draw(layer)
     check_picture(
       frame.draw(layer),
       outline_of(job, margin, frame.columns, deck),
@@ -92,10 +93,23 @@ test "so do those of a real pallet" (real: RealJob) {
   check_drawings(real.job())
 }
 
+test "so do those of cartons that may be laid down" (real: RealJob) {
+  set_time_limit(120s)
+  check_drawings(real.with_ways())
+}
+
 test "cartons are drawn down to a thirtieth of the load's length" {
   var job = roomy_job()
   job.pallet.length = 60
-  expect Frame.around(job, [[straight(0, 0)]]) is not none
+  expect Frame.around(job, [[straight(0, 0)]]).can_draw([straight(0, 0)])
   job.pallet.length = 61
-  expect Frame.around(job, [[straight(0, 0)]]) is none
+  expect not Frame.around(job, [[straight(0, 0)]]).can_draw([straight(0, 0)])
+}
+
+test "a face that's too small to draw doesn't hide the other layers" {
+  var job = roomy_job()
+  job.pallet.length = 60
+  layers: List<Layer> = [[straight(0, 0)], [Rect { x: 0, y: 0, length: 4, width: 1 }]]
+  frame = Frame.around(job, layers)
+  expect layers.map(layer => frame.can_draw(layer)) == [true, false]
 }

@@ -137,7 +137,7 @@ fn layer_numbers(list: Str) -> List<Int> {
 
 // Each layer has to be named once, above its own picture. drawing.tests reads the pictures.
 fn check_drawings(job: Job, layers: [Layer], drawings: Str) {
-  frame = Frame.around(job, layers) else panic("a generated job has large cartons")
+  frame = Frame.around(job, layers)
   sections = drawings.split_text("Layer")
   var named = List<Int>()
   for section in sections[1..] {

@@ -54,7 +54,7 @@ fn drawings(load: Load) -> Text {
     label = if numbers.size == 1 { "Layer" } else { "Layers" }
     lines.add("{label} {ranges(numbers)}: {counted(layer.size, "carton")}")
     lines.add(
-      if frame is some(view) { "\n{view.draw(layer)}\n" } else { ", too small to draw\n\n" }
+      if frame.can_draw(layer) { "\n{frame.draw(layer)}\n" } else { ", too small to draw\n\n" }
     )
   }
 
