@@ -126,7 +126,7 @@ pub fn column_height(job: Job) -> Int {
   min(job.layers_by_height(), job.carton.crush_limit / job.carton.weight + 1)
 }
 
-// Returns how many cartons the best valid plain grid holds.
+// Returns how many cartons the best valid plain grid of upright cartons holds.
 pub fn best_count(job: Job) -> Int {
   claim rules.is_no_fewer_than_any_grid(job, result)
   claim result == min(largest(job).size() * column_height(job), job.cartons_by_weight())
@@ -140,6 +140,22 @@ pub fn best_count(job: Job) -> Int {
   }
 
   count
+}
+
+pub fn best_count_in_any_way(job: Job) -> Int {
+  claim rules.is_no_fewer_in_any_way(job, result)
+
+  ways = job.allowed_ways()
+  var most = 0
+  for done, way in ways {
+    invariant every earlier in ways[..done] {
+      rules.is_no_fewer_than_any_grid(rules.retyped(job, earlier), most)
+    }
+
+    most = max(most, best_count(job.retyped(way)))
+  }
+
+  most
 }
 
 // Drops the rows and columns that `count` cartons don't need. Tiny, heavy cartons would otherwise

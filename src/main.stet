@@ -4,10 +4,10 @@ import io
 import json
 import system
 import ./grid
+import ./laying
 import ./options { Options }
 import ./report
 import ./rules
-import ./search
 import ./summary
 
 // A larger job is refused before it's laid out, since every carton takes memory.
@@ -18,10 +18,10 @@ fn main() -> u8 {
   claim every print(_) returned code { result == code }
 
   // No load is planned for a support that could be a fraction, which is one of at most 1%.
-  claim before search.best_load(job) { job.min_support == 0 or job.min_support > 1000 }
+  claim before laying.best_answer(job) { job.min_support == 0 or job.min_support > 1000 }
 
   // Nor is one planned if any valid plain grid holds over a million cartons.
-  claim before search.best_load(job) { rules.is_no_fewer_than_any_grid(job, 1_000_000) }
+  claim before laying.best_answer(job) { rules.is_no_fewer_in_any_way(job, 1_000_000) }
 
   // A job that's refused prints no load, and says why.
   claim if result == 1 or result == 2 {
@@ -34,7 +34,7 @@ fn main() -> u8 {
   }
 
   job = options.job()
-  grid_count = grid.best_count(job)
+  grid_count = grid.best_count_in_any_way(job)
   if grid_count > max_grid_count {
     return io.report(
       2,
@@ -42,12 +42,14 @@ fn main() -> u8 {
     )
   }
 
-  load = search.best_load(job)
-  if load.count() == 0 {
+  answer = laying.best_answer(job)
+  if answer.load.count() == 0 {
     return io.report(1, "palletize: no carton fits: {system.unquoted_line(report.why_empty(job))}")
   }
 
-  print(if options.json { json.encode(summary.summarize(load)) + "\n" } else { report.text(load) })
+  print(
+    if options.json { json.encode(summary.summarize(answer)) + "\n" } else { report.text(answer) }
+  )
 }
 
 // Returns the exit code.

@@ -2,10 +2,11 @@
 import server/scenarios { CommandResult, run_command, start_command }
 import ./drawing { Frame }
 import ./geometry { Layer, Rect }
-import ./job { Job }
+import ./job { Job, Way }
 import ./model { decimal }
-import ./samples { RealJob, SmallJob }
+import ./samples { RealJob, SmallJob, SmallLimits }
 import ./summary { Summary }
+import ./search
 
 fn with_tool(scene: fn()) { scenarios.run(main, autostart: false, scene) }
 
@@ -63,14 +64,31 @@ test "prints JSON" with scenarios {
 fn arguments(job: Job) -> Text {
   carton = job.carton
   pallet = job.pallet
-  [
+  var words: List<Text> = [
     "--carton {decimal(carton.length)}x{decimal(carton.width)}x{decimal(carton.height)}",
     "--weight {decimal(carton.weight)} --crush {decimal(carton.crush_limit)}",
     "--pallet {decimal(pallet.length)}x{decimal(pallet.width)}",
     "--max-height {decimal(pallet.height_limit)} --deck-height {decimal(pallet.deck_height)}",
     "--max-weight {decimal(pallet.weight_limit)} --pallet-weight {decimal(pallet.weight)}",
     "--overhang {decimal(job.overhang)} --support {decimal(job.min_support)}",
-  ].join(" ")
+  ]
+  if carton.side_crush_limit is some(limit) { words.push("--side-crush {decimal(limit)}") }
+  if carton.end_crush_limit is some(limit) { words.push("--end-crush {decimal(limit)}") }
+  words.join(" ")
+}
+
+fn listed_ways(printed: Summary) -> List<Way> {
+  printed.layer_ways else printed.layer_counts.map(_ => Way.upright)
+}
+
+fn way_words(printed: Summary, way: Way) -> Text {
+  if printed.layer_ways is none {
+    ""
+  } else if way == :upright {
+    ", upright"
+  } else {
+    ", on {way.name}"
+  }
 }
 
 fn listed_layers(printed: Summary) -> List<Layer> {
@@ -90,9 +108,13 @@ fn listed_layers(printed: Summary) -> List<Layer> {
 // Works out every figure again from the printed positions.
 fn check_figures(job: Job, printed: Summary) {
   layers = listed_layers(printed)
+  jobs = model.layer_jobs(job, listed_ways(printed))
+  has_option = job.carton.side_crush_limit is not none or job.carton.end_crush_limit is not none
+  expect (printed.layer_ways is not none) == has_option
+  expect (printed.upright_count is not none) == has_option
   expect printed.count == printed.cartons.size
   expect printed.layer_counts == layers.map(layer => Int(layer.size))
-  expect printed.height.units == job.pallet.deck_height + layers.size * job.carton.height
+  expect printed.height.units == job.pallet.deck_height + jobs.sum(own => own.carton.height)
   expect printed.weight.units == job.pallet.weight + printed.count * job.carton.weight
 
   loads = model.printed_loads(job, layers)
@@ -102,7 +124,13 @@ fn check_figures(job: Job, printed: Summary) {
       carton = printed.cartons[row]
       (least_load, most_load) = loads[row]
       expect carton.layer == level + 1
-      expect carton.z.units == job.pallet.deck_height + level * job.carton.height
+      expect carton.z.units == job.pallet.deck_height + jobs[..level].sum(own => own.carton.height)
+      expect if has_option {
+        carton.size_z?.units == jobs[level].carton.height
+      } else {
+        carton.size_z is none
+      }
+
       expect carton.support_percent.units == model.support_share(job, layers, level, base)
       expect least_load <= carton.load.units <= most_load
       row += 1
@@ -114,7 +142,16 @@ fn check_overview(job: Job, printed: Summary, overview: Str) {
   layers = listed_layers(printed)
   overhang = model.most_overhang(job, layers)
   support = printed.cartons.map(carton => carton.support_percent.units).sorted()[0]
-  load = printed.cartons.map(carton => carton.load.units).sorted().reversed()[0]
+  ways = listed_ways(printed)
+  var last_lines = List<Text>()
+  for way in [Way.upright, :side, :end] {
+    cartons = printed.cartons.filter(carton => ways[carton.layer - 1] == way)
+    load = cartons.map(carton => carton.load.units).max() else continue
+    limit = decimal(model.layer_jobs(job, [way])[0].carton.crush_limit)
+    last_lines.push("Greatest load  {decimal(load)} (crush limit {limit}{way_words(printed, way)})")
+  }
+
+  if printed.upright_count is some(count) { last_lines.push("Upright only   {count}") }
   counts = "{model.amount(printed.count, "carton")} in {model.amount(layers.size, "layer")}"
   expect overview == """
     {counts} (the best plain grid holds {printed.plain_grid_count})
@@ -123,7 +160,7 @@ fn check_overview(job: Job, printed: Summary, overview: Str) {
     Weight         {decimal(printed.weight.units)} (limit {decimal(job.pallet.weight_limit)})
     Most overhang  {decimal(overhang)} (limit {decimal(job.overhang)})
     Least support  {decimal(support)}% (required {decimal(job.min_support)}%)
-    Greatest load  {decimal(load)} (crush limit {decimal(job.carton.crush_limit)})
+    {last_lines.join("\n")}
     """
 }
 
@@ -136,7 +173,9 @@ fn layer_numbers(list: Str) -> List<Int> {
 }
 
 // Each layer has to be named once, above its own picture. drawing.tests reads the pictures.
-fn check_drawings(job: Job, layers: [Layer], drawings: Str) {
+fn check_drawings(job: Job, printed: Summary, drawings: Str) {
+  layers = listed_layers(printed)
+  ways = listed_ways(printed)
   frame = Frame.around(job, layers)
   sections = drawings.split_text("Layer")
   var named = List<Int>()
@@ -145,22 +184,23 @@ fn check_drawings(job: Job, layers: [Layer], drawings: Str) {
     (list, count) = heading.trim_prefix("s").cut(':')
     for number in layer_numbers(list) {
       layer = layers[number - 1]
-      expect count == " {model.amount(layer.size, "carton")}"
+      expect count == " {model.amount(layer.size, "carton")}{way_words(printed, ways[number - 1])}"
       expect picture == "{frame.draw(layer)}\n"
       named.push(number)
     }
   }
 
   expect named.sorted() == List.filled_by(layers.size, level => level + 1)
-  expect sections.size - 1 == Set.of(layers).size
+  expect sections.size - 1 == Set.of(List.filled_by(layers.size, at => (layers[at], ways[at]))).size
 }
 
 fn check_table(printed: Summary, table: Str) {
   lines = table.lines()
   expect lines.size == printed.cartons.size + 1
-  expect lines[0].words().list().join(" ") == "carton layer x y z size x size y support % load"
+  sizes = if printed.layer_ways is none { "size x size y" } else { "size x size y size z" }
+  expect lines[0].words().list().join(" ") == "carton layer x y z {sizes} support % load"
   for at, carton in printed.cartons {
-    amounts = [
+    var amounts = [
       carton.x,
       carton.y,
       carton.z,
@@ -169,6 +209,7 @@ fn check_table(printed: Summary, table: Str) {
       carton.support_percent,
       carton.load,
     ].map(amount => decimal(amount.units))
+    if carton.size_z is some(size) { amounts.insert(5, decimal(size.units)) }
     expect lines[at + 1].words().list().join(" ") == "{at + 1} {carton.layer} {amounts.join(" ")}"
     expect lines[at + 1].size == lines[0].size
   }
@@ -184,15 +225,27 @@ fn check_output(job: Job) {
       return
     }
 
-    grid_count = model.best_grid_count(job)
+    if job.carton.end_crush_limit is not none and job.carton.length == job.carton.width {
+      for each_run in [ran, reported] { expect_refusal(each_run, ["--end-crush"]) }
+      return
+    }
+
+    jobs = Way.all.filter_map(way => model.tipped(job, way))
+    grid_count = jobs.map(own => model.best_grid_count(own)).sorted().reversed()[0]
     expect ran.exit_code == if grid_count == 0 { 1 } else { 0 }
     expect reported.exit_code == ran.exit_code
     if grid_count == 0 { return }
 
     printed = json.decode<Summary>(ran.stdout) catch e { panic("{e}") }
     layers = listed_layers(printed)
-    expect layers == search.best_load(job).layers
-    expect model.is_valid(job, layers)
+    upright = search.best_load(jobs[0])
+    if printed.upright_count is some(count) {
+      expect count == upright.count() and layers == laying.best_answer(job).load.layers
+    } else {
+      expect layers == upright.layers
+    }
+
+    expect model.is_valid_with_ways(job, layers, listed_ways(printed))
     expect printed.count >= grid_count and printed.plain_grid_count == grid_count
     check_figures(job, printed)
 
@@ -200,7 +253,7 @@ fn check_output(job: Job) {
     drawings_start = text.find_bytes("\n\nLayer") else panic("no layer is described")
     table_start = text.find_bytes("carton  layer") else panic("there's no table")
     check_overview(job, printed, text[..drawings_start])
-    check_drawings(job, layers, text[drawings_start..table_start])
+    check_drawings(job, printed, text[drawings_start..table_start])
     check_table(printed, text[table_start..])
   })
 }
@@ -218,6 +271,17 @@ test "so do those of a real pallet" (real: RealJob) with scenarios {
 test "so do those of a job with very large numbers" (small: SmallJob) with scenarios {
   set_time_limit(120s)
   check_output(small.magnified())
+}
+
+test "so do those of a job that allows other ways up" (small: SmallJob, limits: SmallLimits)
+    with scenarios {
+  set_time_limit(120s)
+  check_output(small.with_ways(limits))
+}
+
+test "so do those of a real pallet with every way allowed" (real: RealJob) with scenarios {
+  set_time_limit(120s)
+  check_output(real.with_ways())
 }
 
 // The upper layer is the lower one's mirror image. Its corner cartons have 45 of their 330 over a
@@ -317,6 +381,8 @@ test "refuses a value that's malformed or out of range, and names its option" wi
     ("--weight", "0"),
     ("--weight", "heavy"),
     ("--crush", "-1"),
+    ("--side-crush", "-1"),
+    ("--end-crush", "10000000.001"),
     ("--overhang", "-1"),
     ("--support", "100.001"),
   )
@@ -420,5 +486,99 @@ test "a reader that goes away ends the tool with 141" with scenarios {
     process = start_command(two_columns)
     process.close_output()
     expect process.wait_for_exit(1m) == 141
+  })
+}
+
+// Each row has the layer, position and size of a carton that's fully supported, and then its load.
+fn cartons_json(rows: [([Int; 7], Str)]) -> Text {
+  cartons = rows.map(((numbers, load)) => {
+    var members: List<Text> = [`"layer":` + "{numbers[0]}"]
+    for at, name in ["x", "y", "z", "size_x", "size_y", "size_z"] {
+      members.push("\"{name}\":{numbers[at + 1]}.000")
+    }
+
+    `{` + members.join(",") + `,"support_percent":100.000,"load":` + load + `}`
+  })
+
+  `"cartons":[` + cartons.join(",") + `]}` + "\n"
+}
+
+test "a carton that only fits on its end has that way's limit" with scenarios {
+  with_tool(() => {
+    expect run_command(
+      "--carton 500x200x300 --weight 10 --crush 100 --side-crush 100 --end-crush 10 "
+        + "--pallet 200x300 --deck-height 100 --pallet-weight 7 --max-height 1600 "
+        + "--max-weight 1000 --json"
+    )
+      == CommandResult {
+        stdout: `{"count":2,"plain_grid_count":2,"upright_count":0,"layer_counts":[1,1],`
+          + `"layer_ways":["end","end"],"height":1100.000,"weight":27.000,`
+          + cartons_json([
+            ([1, 0, 0, 100, 200, 300, 500], "10.000"),
+            ([2, 0, 0, 600, 200, 300, 500], "0.000"),
+          ]),
+      }
+  })
+}
+
+test "cartons stay upright if laying them down gains nothing" with scenarios {
+  with_tool(() => {
+    expect run_command(
+      "--carton 500x300x200 --weight 10 --crush 100 --side-crush 100 --pallet 500x600 "
+        + "--max-height 600 --max-weight 1000 --json"
+    )
+      == CommandResult {
+        stdout: `{"count":6,"plain_grid_count":6,"upright_count":6,"layer_counts":[2,2,2],`
+          + `"layer_ways":["upright","upright","upright"],"height":600.000,"weight":60.000,`
+          + cartons_json([
+            ([1, 0, 0, 0, 500, 300, 200], "20.000"),
+            ([1, 0, 300, 0, 500, 300, 200], "20.000"),
+            ([2, 0, 0, 200, 500, 300, 200], "10.000"),
+            ([2, 0, 300, 200, 500, 300, 200], "10.000"),
+            ([3, 0, 0, 400, 500, 300, 200], "0.000"),
+            ([3, 0, 300, 400, 500, 300, 200], "0.000"),
+          ]),
+      }
+  })
+}
+
+// The carton is 300 high when it's upright and 200 on its side, and neither face fits the deck.
+test "the reason that no carton fits is true of every allowed way" with scenarios {
+  job = "--carton 500x200x300 --weight 10 --crush 100 --side-crush 100 --pallet 200x300 "
+    + "--max-weight 1000"
+  (change, reason) = each(
+    ("--max-height 1600", "the deck is too small"),
+    ("--max-height 199", "one carton is over the height limit"),
+    ("--max-height 200 --pallet 500x300 --max-weight 9", "one carton is over the weight limit"),
+    ("--max-height 200 --pallet 500x200", "in each allowed way up, one carton is either"),
+    ("--max-height 499 --end-crush 0", "in each allowed way up, one carton is either"),
+  )
+  with_tool(() => {
+    ran = run_command("{job} {change}")
+    expect ran.exit_code == 1 and ran.stdout == ""
+    expect ran.stderr.starts_with("palletize: no carton fits: {reason}")
+  })
+}
+
+test "refuses an end for a carton whose length is its width" with scenarios {
+  job = "--carton 300x300x200 --weight 10 --crush 100 --pallet 1200x800 --max-height 1600 "
+    + "--max-weight 1000"
+  with_tool(() => {
+    expect_refusal(run_command("{job} --end-crush 50"), ["--end-crush"])
+    expect run_command("{job} --side-crush 50").exit_code == 0
+  })
+}
+
+test "refuses a job whose plain grid holds over a million on their side" with scenarios {
+  job = "--carton 20x10x10 --weight 1 --crush 0 --side-crush 1000 --pallet 1200x1000 "
+    + "--max-height 1800 --max-weight 2000000"
+  with_tool(() => expect_refusal(run_command(job), ["holds 1080000", "1000000"]))
+}
+
+test "the help says what's vertical on a carton's side and on its end" with scenarios {
+  with_tool(() => {
+    help = run_command("--help").stdout.words().list().join(" ")
+    expect help.contains("--side-crush WEIGHT allow cartons on their side (the shorter")
+    expect help.contains("--end-crush WEIGHT allow cartons on their end (the longer")
   })
 }

@@ -51,9 +51,13 @@ DeckSize is FromText {
 // Finds how many identical cartons safely fit on a pallet, and where each one goes.
 // Use one unit for all lengths and one for all weights, such as mm and kg.
 pub data Options {
-  carton: CartonSize,         // the carton's length, width and height
-  weight: PositiveMass,       // the weight of one carton
-  crush: Mass,                // the most weight that may rest on one carton
+  carton: CartonSize,    // the carton's length, width and height
+  weight: PositiveMass,  // the weight of one carton
+  crush: Mass,           // the most weight that may rest on one upright carton
+  // allow cartons on their side (the shorter of L and W vertical), with this crush limit
+  side_crush: Mass?,
+  // allow cartons on their end (the longer of L and W vertical), with this crush limit
+  end_crush: Mass?,
   pallet: DeckSize,           // the deck's length and width
   max_height: Height,         // the height limit, including --deck-height
   max_weight: PositiveMass,   // the weight limit, including --pallet-weight
@@ -63,11 +67,15 @@ pub data Options {
   support: Support = 75,      // the percentage of each carton's base that has to be supported
   json: Bool,                 // print JSON in place of the report
 }
+  where end_crush is none or carton.length != carton.width,
+    "--end-crush needs a carton whose length and width differ, so use --side-crush"
 
 pub Options is cli.Cli {
   carton as "--carton LxWxH"
   weight as "--weight WEIGHT"
   crush as "--crush WEIGHT"
+  side_crush as "--side-crush WEIGHT"
+  end_crush as "--end-crush WEIGHT"
   pallet as "--pallet LxW"
   max_height as "--max-height LENGTH"
   max_weight as "--max-weight WEIGHT"
@@ -85,6 +93,8 @@ pub fn Options.job(self) -> Job {
       height: @carton.height,
       weight: @weight.units,
       crush_limit: @crush.units,
+      side_crush_limit: @side_crush?.units,
+      end_crush_limit: @end_crush?.units,
     },
     pallet: Pallet {
       length: @pallet.length,

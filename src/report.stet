@@ -2,22 +2,28 @@
 import ./drawing { Frame }
 import ./geometry { Layer }
 import ./inspection { Load }
-import ./job { Job, number }
+import ./job { Job, Way, number }
+import ./laying { Answer }
 import ./summary { Placement, Summary, summarize }
 
-pub fn text(load: Load) -> Text {
-  facts = summarize(load)
-  overview(load, facts) + "\n" + drawings(load) + position_table(facts.cartons)
+pub fn text(answer: Answer) -> Text {
+  load = answer.load
+  facts = summarize(answer)
+  overview(load, facts) + "\n" + drawings(load) + position_table(load.job, facts.cartons)
 }
 
 // Says why the search found no place for even one carton.
 pub fn why_empty(job: Job) -> Str {
-  if job.layers_by_height() == 0 {
+  ways = job.allowed_ways()
+  too_tall = ways.count(way => job.retyped(way).layers_by_height() == 0)
+  if too_tall == ways.size {
     "one carton is over the height limit"
   } else if job.cartons_by_weight() == 0 {
     "one carton is over the weight limit"
-  } else {
+  } else if too_tall == 0 {
     "the deck is too small for one carton, with this overhang and support"
+  } else {
+    "in each allowed way up, one carton is either too tall, or too large for the deck with this overhang and support"
   }
 }
 
@@ -25,7 +31,6 @@ fn overview(load: Load, facts: Summary) -> Text {
   job = load.job
   overhang = geometry.most_overhang(job, load.layers)
   least_support = facts.least_support()
-  greatest_load = facts.greatest_load()
   cartons = counted(facts.count, "carton")
   layers = counted(load.layers.size, "layer")
   """
@@ -35,9 +40,25 @@ fn overview(load: Load, facts: Summary) -> Text {
     Weight         {number(facts.weight.units)} (limit {number(job.pallet.weight_limit)})
     Most overhang  {number(overhang)} (limit {number(job.overhang)})
     Least support  {number(least_support.units)}% (required {number(job.min_support)}%)
-    Greatest load  {number(greatest_load.units)} (crush limit {number(job.carton.crush_limit)})
-
+    {load_lines(load, facts)}
     """
+}
+
+fn load_lines(load: Load, facts: Summary) -> Text {
+  var lines = ""
+  for way in Way.all {
+    if not load.ways.has(way) { continue }
+    greatest = number(facts.greatest_load(load.ways, way).units)
+    limit = number(load.job.retyped(way).carton.crush_limit)
+    lines.add("Greatest load  {greatest} (crush limit {limit}{way_suffix(load.job, way)})\n")
+  }
+
+  if facts.upright_count is some(count) { lines.add("Upright only   {count}\n") }
+  lines
+}
+
+fn way_suffix(job: Job, way: Way) -> Text {
+  if job.allows_laying() { ", {way.label}" } else { "" }
 }
 
 // Unlike `with_noun`, this writes no comma, which is the decimal mark for many readers.
@@ -45,14 +66,18 @@ fn counted(count: Int, noun: Str) -> Text { "{count} {noun}{if count == 1 { "" }
 
 // Describes each different layer once.
 fn drawings(load: Load) -> Text {
-  var places = Map<Layer, List<Int>>()
-  for level, layer in load.layers { places.get_or_insert(layer, []).push(level + 1) }
+  var places = Map<(Layer, Way), List<Int>>()
+  for level, layer in load.layers {
+    places.get_or_insert((layer, load.ways[level]), []).push(level + 1)
+  }
 
   frame = Frame.around(load.job, load.layers)
   var lines = ""
-  for layer, numbers in places {
+  for (layer, way), numbers in places {
     label = if numbers.size == 1 { "Layer" } else { "Layers" }
-    lines.add("{label} {ranges(numbers)}: {counted(layer.size, "carton")}")
+    lines.add(
+      "{label} {ranges(numbers)}: {counted(layer.size, "carton")}{way_suffix(load.job, way)}"
+    )
     lines.add(
       if frame.can_draw(layer) { "\n{frame.draw(layer)}\n" } else { ", too small to draw\n\n" }
     )
@@ -75,22 +100,18 @@ fn ranges(numbers: [Int]) -> Text {
 
 expect ranges([1, 2, 3, 5, 7, 8]) == "1-3, 5, 7-8"
 
-const headings: List<Text> = [
-  "carton", "layer", "x", "y", "z", "size x", "size y", "support %", "load",
+const all_headings: List<Text> = [
+  "carton", "layer", "x", "y", "z", "size x", "size y", "size z", "support %", "load",
 ]
 
 fn cells(at: Int, carton: Placement) -> List<Text> {
-  amounts = [
-    carton.x,
-    carton.y,
-    carton.z,
-    carton.size_x,
-    carton.size_y,
-    carton.support_percent,
-    carton.load,
-  ]
   var row: List<Text> = ["{at + 1}", "{carton.layer}"]
-  for amount in amounts { row.push(number(amount.units)) }
+  for amount in [carton.x, carton.y, carton.z, carton.size_x, carton.size_y] {
+    row.push(number(amount.units))
+  }
+
+  if carton.size_z is some(height) { row.push(number(height.units)) }
+  for amount in [carton.support_percent, carton.load] { row.push(number(amount.units)) }
   row
 }
 
@@ -99,7 +120,8 @@ fn table_line(row: [Text], widths: [Int]) -> Text {
 }
 
 // The cells are made twice, since keeping a million rows of them takes far more memory.
-fn position_table(cartons: [Placement]) -> Text {
+fn position_table(job: Job, cartons: [Placement]) -> Text {
+  headings = all_headings.filter(heading => heading != "size z" or job.allows_laying())
   var widths = headings.map(heading => Int(heading.size))
   for at, carton in cartons {
     for column, cell in cells(at, carton) { widths[column] = max(widths[column], cell.size) }

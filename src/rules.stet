@@ -11,6 +11,8 @@ pub spec fn is_allowed(job: Job, way: Way) -> Bool {
   }
 }
 
+pub spec fn allows_laying(job: Job) -> Bool { is_allowed(job, :side) or is_allowed(job, :end) }
+
 // Returns the job with its carton's sizes and crush limit as they are when it's `way` up. The rules
 // that take no way are about upright cartons, and any other is judged by its retyped job.
 pub spec fn retyped(job: Job, way: Way) -> Job {
