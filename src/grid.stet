@@ -172,6 +172,17 @@ fn Grid.shrunk_to(self, count: Int) -> Grid {
   Grid { ..self, columns, rows: min(@rows, count.ceil_div(columns)) }
 }
 
+// Returns the bottom layer of the largest valid plain grid that faces each way.
+pub fn bottom_layers(job: Job) -> List<Layer> {
+  require job.cartons_by_weight() > 0
+
+  straight = largest_facing(job, job.carton.length, job.carton.width)
+  turned = largest_facing(job, job.carton.width, job.carton.length)
+  [straight, turned]
+    .filter(grid => grid.size() > 0)
+    .map(grid => grid.shrunk_to(job.cartons_by_weight()).centered(job))
+}
+
 // Returns the layers of the best valid plain grid.
 pub fn best_stack(job: Job) -> List<Layer> {
   claim rules.is_no_fewer_than_any_grid(job, rules.total_cartons(result))

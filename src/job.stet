@@ -78,6 +78,14 @@ pub fn Job.allowed_ways(self) -> List<Way> {
 
 pub fn Job.allows_laying(self) -> Bool { @allows(:side) or @allows(:end) }
 
+// Returns the job with its cartons only allowed to be upright, or one of these two ways up.
+pub fn Job.limited_to(self, first: Way, second: Way) -> Job {
+  var job = self
+  if first != :side and second != :side { job.carton.side_crush_limit = none }
+  if first != :end and second != :end { job.carton.end_crush_limit = none }
+  job
+}
+
 // Returns the job for a carton that's upright when this one is `way` up, and has no other way.
 pub fn Job.retyped(self, way: Way) -> Job {
   require @allows(way)

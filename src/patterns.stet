@@ -3,6 +3,7 @@
 import ./axis
 import ./contacts
 import ./geometry { Layer, Rect }
+import ./grid { Grid }
 import ./job { Job, whole_base }
 import ./planner { Planner }
 
@@ -32,13 +33,37 @@ pub fn candidates(job: Job) -> List<Layer> {
   found.keys().sorted_by(layer => -contacts.supported(job, [], layer).size)
 }
 
+// Returns the centered grids that just fit within the outline of `layer`, or have one or two more
+// lines, as far as the overhang allows.
+pub fn grids_over(job: Job, layer: [Rect]) -> List<Layer> {
+  area = outline(layer)
+  (room_x, room_y) = (job.pallet.length + 2 * job.overhang, job.pallet.width + 2 * job.overhang)
+  var grids = List<Grid>()
+  for (length, width) in [
+    (job.carton.length, job.carton.width),
+    (job.carton.width, job.carton.length),
+  ] {
+    inner = Grid.within(area.length, area.width, length, width)
+    outer = Grid.within(room_x, room_y, length, width)
+    for columns in inner.columns..=min(inner.columns + 2, outer.columns) {
+      for rows in inner.rows..=min(inner.rows + 2, outer.rows) {
+        if 0 < columns * rows <= max_planned_cartons {
+          grids.push_unique(Grid { ..inner, columns, rows })
+        }
+      }
+    }
+  }
+
+  grids.map(each => each.centered(job))
+}
+
 // Returns how far past each edge it's worth planning, which is as far as a carton on the deck can
 // stick out, and then one on top of that.
 fn reach(job: Job) -> Int {
   min(job.overhang, 2 * job.carton.long_side() * (whole_base - job.min_support) / whole_base)
 }
 
-fn centered(job: Job, layer: [Rect]) -> Layer {
+fn outline(layer: [Rect]) -> Rect {
   var left = layer[0].x, right = left, front = layer[0].y, back = front
   for base in layer {
     left = min(left, base.x)
@@ -47,8 +72,13 @@ fn centered(job: Job, layer: [Rect]) -> Layer {
     back = max(back, base.y + base.width)
   }
 
-  dx = (job.pallet.length - left - right).floor_div(2)
-  dy = (job.pallet.width - front - back).floor_div(2)
+  Rect { x: left, y: front, length: right - left, width: back - front }
+}
+
+fn centered(job: Job, layer: [Rect]) -> Layer {
+  area = outline(layer)
+  dx = (job.pallet.length - area.length).floor_div(2) - area.x
+  dy = (job.pallet.width - area.width).floor_div(2) - area.y
   layer.map(base => base.moved(dx, dy))
 }
 

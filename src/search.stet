@@ -173,13 +173,13 @@ fn Search.top_off(edit self, body: [Layer], uppers: [Layer]) {
     if @effort_left <= 0 { break }
     if load.count() + pattern.size <= @best.count() { continue }
     @effort_left -= load.count() + effort_to_inspect(@job, [pattern])
-    layer = topping.partial_layer(load, pattern, edit @effort_left)
+    layer = topping.partial_layer(load, :upright, pattern, edit @effort_left)
     if load.count() + layer.size > @best.count() { @offer(body + [layer]) }
   }
 }
 
 // Returns the candidates and their mirror images, as many as each bottom layer has the effort for.
-fn upper_patterns(job: Job, candidates: [Layer]) -> List<Layer> {
+pub fn upper_patterns(job: Job, candidates: [Layer]) -> List<Layer> {
   var uppers = Set<Layer>(), effort = 0
   for pattern in candidates {
     if effort > effort_per_stage / mixed_bottoms { break }

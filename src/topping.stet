@@ -4,7 +4,7 @@ import ./contacts { Index }
 import ./crush
 import ./geometry { Layer, Rect }
 import ./inspection { Load }
-import ./job { Job }
+import ./job { Job, Way }
 
 // About how many cartons are looked at to find a base's contacts in a large layer.
 const effort_per_lookup = 12
@@ -23,22 +23,22 @@ pub fn straddling(job: Job, layer: Layer) -> List<Layer> {
   moved
 }
 
-// Returns the cartons of `pattern` that can be put on the load, one after another. The work that
-// this takes is subtracted from `effort_left`, and it stops early if that runs out.
-pub fn partial_layer(load: Load, pattern: Layer, edit effort_left: Int) -> Layer {
+// Returns the cartons of `pattern` that can be put on the load `way` up, one after another. The
+// work that this takes is subtracted from `effort_left`, and it stops early if that runs out.
+pub fn partial_layer(load: Load, way: Way, pattern: Layer, edit effort_left: Int) -> Layer {
   job = load.job
   spare_count = job.cartons_by_weight() - load.count()
-  bases = contacts.supported(job, load.layers, pattern)
+  bases = contacts.supported(job.retyped(way), load.layers, pattern)
   var joints = List.filled_by(load.layers.size, level => {
     upper: [Rect] = if level + 1 < load.layers.size { load.layers[level + 1] } else { bases }
-    Joint(load.layers[level], upper)
+    Joint(job.retyped(load.ways[level]), load.layers[level], upper)
   })
 
   var carried = copy load.carried, layer = List<Rect>()
   for at, base in bases {
     if layer.size == spare_count or effort_left <= 0 { break }
     if geometry.overhang(job, base) > job.overhang { continue }
-    additions = added_loads(job, edit joints, carried, at, edit effort_left) else continue
+    additions = added_loads(edit joints, carried, at, edit effort_left) else continue
     for added in additions { carried[added.level][added.at] += added.load }
     layer.push(base)
   }
@@ -51,7 +51,6 @@ data Addition { level: Size, at: Size, load: Int }
 // Follows the weight of one more carton, which is at `top` in its layer, down through just the
 // cartons that it reaches. Returns none if that crushes one.
 fn added_loads(
-  job: Job,
   edit joints: List<Joint>,
   carried: [List<Int>],
   top: Size,
@@ -67,7 +66,7 @@ fn added_loads(
     for at in reached { falling.push((at, replace(edit joint.received[at], 0))) }
     reached.clear()
     for (at, load) in falling {
-      if not crush.is_bearable(job, carried[level][at] + load) { return none }
+      if not crush.is_bearable(joint.lower_job, carried[level][at] + load) { return none }
       additions.push(Addition { level, at, load })
     }
   }
@@ -80,14 +79,16 @@ data Contact { at: Size, area: Int }
 // Where one layer rests on another. The weights of many cartons pass through the same contacts, so
 // those are kept once they're found.
 type Joint {
+  lower_job: Job,  // retyped for the lower layer's way, so that it has that crush limit
   lower: Index,
   upper: [Rect],
   contacts: List<List<Contact>>,  // for each upper carton, or empty if they aren't known
   received: List<Int>,            // what each lower carton has got of the weight being followed
 }
 
-fn Joint.new(lower: [Rect], upper: [Rect]) -> Joint {
+fn Joint.new(lower_job: Job, lower: [Rect], upper: [Rect]) -> Joint {
   Joint {
+    lower_job,
     lower: Index(lower),
     upper,
     contacts: List.filled(upper.size, List<Contact>()),
