@@ -103,11 +103,12 @@ fn Mixer.prospects_on(
   uppers: [Layer],
   least: Int,
 ) -> List<Prospect> {
-  top = body.last() else return []
+  // The last layer may have been cut short by the weight limit, and then nothing goes on it.
+  fullest = body.max_by(layer => layer.size) else return []
   above = @job.retyped(@upper)
-  index = Index(top)
+  index = Index(fullest)
   var prospects = List<Prospect>(), seen = Set<Layer>()
-  for whole in uppers + patterns.grids_over(above, top) {
+  for whole in uppers + patterns.grids_over(above, fullest) {
     joint_effort = effort_to_rest(index, whole)
     if joint_effort > @effort_left { continue }
     @effort_left -= joint_effort + body.size * effort_per_carton

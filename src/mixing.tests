@@ -37,3 +37,11 @@ test "the upper layer stops at the weight limit" {
   expect layer_counts(best_load(job, :upright, :side, 4)) == [3, 1]
   expect best_load(job, :upright, :side, 5).count() == 0
 }
+
+// All on their side, the load would be 15, 15 and 8, and the 8 would support few upright cartons.
+test "upper patterns are fitted to a whole lower layer when the weight limit binds" {
+  var job = Job { ..job_for(35, 45), min_support: 90_000 }
+  job.carton = Carton { ..job.carton, length: 400, width: 360, height: 200 }
+  job.pallet = Pallet { length: 1200, width: 1000, height_limit: 1900, weight_limit: 380 }
+  expect layer_counts(best_load(job, :side, :upright, 38)) == [15, 6, 6, 6, 5]
+}
