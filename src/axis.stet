@@ -73,8 +73,8 @@ pub fn Axis.straight_cuts(self, span: Int) -> List<StraightCut> {
   })
 }
 
-// Returns the pairs among at most `max_cuts` cuts. A cut is only worth trying if it takes all that
-// the piece beyond it can spare.
+// Returns the pairs among at most `max_cuts` cuts, in order of the far one and then the near one.
+// A cut is only worth trying if it takes all that the piece beyond it can spare.
 pub fn Axis.cut_pairs(self, carton: Carton, span: Int, max_cuts: Size) -> List<CutPair> {
   if max_cuts < 2 { return [] }
   places = @points[..=@position(span)].map(point => @points[@position(span - point)])

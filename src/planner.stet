@@ -110,6 +110,7 @@ fn Planner.pinwheel_above(
   x_pairs: [CutPair],
   y_pairs: [CutPair],
 ) -> Plan? {
+  base_area = @carton.base_area()
   var best: Plan? = none, best_count = least
   for x in x_pairs {
     if best_count >= most { break }
@@ -118,16 +119,32 @@ fn Planner.pinwheel_above(
     from_near = @row(x.from_near)
     to_near = @row(x.to_near)
     between = @row(x.between)
-    for y in y_pairs {
-      count = to_far[y.to_near]
-        + from_far[y.to_far]
-        + from_near[y.from_far]
-        + to_near[y.from_near]
-        + between[y.between]
-      if count > best_count {
-        best_count = count
-        center = Pinwheel { left: x.near, right: x.far, front: y.near, back: y.far }
-        best = Plan { count, division: :pinwheel(center) }
+    center_length = @xs.points[x.between]
+
+    // The nth group of pairs has one far cut with each of the n cuts before it. It's skipped if no
+    // near cut could win even with a center that wasted nothing.
+    var first = 0, group_size = 0, near_area = Int.min_value()
+    while first < y_pairs.size {
+      group_size += 1
+      group = y_pairs[first..first + group_size]
+      first += group_size
+      last = group[group_size - 1]
+      near_count = to_far[last.to_near] + to_near[last.from_near]
+      far_count = from_far[last.to_far] + from_near[last.from_far]
+      near_area = max(near_area, near_count * base_area - center_length * last.near)
+      far_area = far_count * base_area + center_length * last.far
+      if near_area + far_area < (best_count + 1) * base_area { continue }
+      for y in group {
+        count = to_far[y.to_near]
+          + from_far[y.to_far]
+          + from_near[y.from_far]
+          + to_near[y.from_near]
+          + between[y.between]
+        if count > best_count {
+          best_count = count
+          center = Pinwheel { left: x.near, right: x.far, front: y.near, back: y.far }
+          best = Plan { count, division: :pinwheel(center) }
+        }
       }
     }
   }

@@ -1,6 +1,6 @@
 import ./job { Job, Length }
 import ./model
-import ./samples { SmallJob, roomy_job }
+import ./samples { RealJob, SmallJob, roomy_job }
 
 // Returns the size of the densest layout for the job's deck, and checks that all of them are valid.
 fn densest(job: Job) -> Int {
@@ -68,4 +68,23 @@ test "reaches the best count on decks that are known to be hard" {
     (127, 85, 9, 8, 149),
   )
   expect densest(one_layer(deck_length, deck_width, length, width)) == count
+}
+
+test "skipping hopeless pinwheels never loses the best one" (real: RealJob) {
+  Job { carton, pallet, .. } = real.job()
+  planner = Planner(carton, [pallet.length], [pallet.width])
+  x_pairs = planner.xs.cut_pairs(carton, pallet.length, max_outer_cuts)
+  y_pairs = planner.ys.cut_pairs(carton, pallet.width, max_outer_cuts)
+  var most = 0
+  for x in x_pairs {
+    for y in y_pairs {
+      center = Pinwheel { left: x.near, right: x.far, front: y.near, back: y.far }
+      count = pieces(geometry.deck(real.job()), :pinwheel(center)).sum(
+        piece => planner.count(planner.xs.position(piece.length), planner.ys.position(piece.width))
+      )
+      most = max(most, count)
+    }
+  }
+
+  expect (planner.pinwheel_above(0, most + 1, x_pairs, y_pairs)?.count else 0) == most
 }
