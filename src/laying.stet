@@ -7,18 +7,6 @@ import ./mixing
 import ./search
 import ./grid
 
-// The ways up of a load's lower and upper layers, if any of its cartons are laid down.
-const way_pairs: List<(Way, Way)> = [
-  (:side, :side),
-  (:end, :end),
-  (:upright, :side),
-  (:upright, :end),
-  (:side, :upright),
-  (:end, :upright),
-  (:side, :end),
-  (:end, :side),
-]
-
 // `upright_count` is what the job holds if no carton may be laid down.
 pub data Answer { load: Load, upright_count: Int }
 
@@ -27,7 +15,7 @@ pub fn best_answer(job: Job) -> Answer {
 
   var best = search.best_load(job.retyped(:upright))
   upright_count = best.count()
-  if job.allows_laying() and upright_count < job.cartons_by_weight() {
+  if may_gain(job, upright_count) {
     // These searches get the sides in one order, so the order that they came in can't matter.
     laid = best_laid(job.with_long_sides_first(), upright_count).load
     if laid.count() > upright_count { best = laid }
@@ -36,34 +24,54 @@ pub fn best_answer(job: Job) -> Answer {
   Answer { load: search.suited_to(job, best), upright_count }
 }
 
-type Finding { load: Load, rank: Rank }
-  claim @rank.measures(@load)
+fn may_gain(job: Job, upright_count: Int) -> Bool {
+  job.allows_laying() and upright_count < job.cartons_by_weight()
+}
 
-// Each pair of ways has a search of its own, which knows nothing of the third way. So allowing one
-// more way only adds searches.
+// A search for loads whose lower and upper layers are these ways up, which may be the same way. Its
+// job knows nothing of any other way to lay a carton down, so allowing one only adds trials.
+data Trial { job: Job, lower: Way, upper: Way }
+
+fn Trial.new(job: Job, lower: Way, upper: Way) -> Trial {
+  Trial { job: job.limited_to(lower, upper), lower, upper }
+}
+
+// Returns the trials that have two ways, or else those that have one.
+fn trials(job: Job, is_mixed: Bool) -> List<Trial> {
+  ways = job.allowed_ways()
+  var found = List<Trial>()
+  for lower in ways {
+    for upper in ways {
+      if (lower != upper) == is_mixed and (lower != :upright or upper != :upright) {
+        found.push(Trial(job, lower, upper))
+      }
+    }
+  }
+
+  found
+}
+
+type Finding { trial: Trial, load: Load, rank: Rank }
+  claim @load.job == @trial.job and @rank.measures(@load)
+
 fn best_laid(job: Job, upright_count: Int) -> Finding {
-  claim result.load.job.pallet == job.pallet
-
-  pairs = way_pairs.filter(((lower, upper)) => job.allows(lower) and job.allows(upper))
-  var findings = parallel.filled_by(pairs.size, at => {
-    (lower, upper) = pairs[at]
-    best_for_pair(job.limited_to(lower, upper), lower, upper, upright_count)
-  })
-
+  // A trial of one way uses several cores by itself.
+  (alone, mixed) = (trials(job, false), trials(job, true))
+  var findings = List.filled_by(alone.size, at => alone[at].run(upright_count))
+  findings.append(parallel.filled_by(mixed.size, at => mixed[at].run(upright_count)))
   winner = findings.find_max_by(finding => finding.rank) else panic("the job allows laying")
   findings.remove(winner)
 }
 
-fn best_for_pair(job: Job, lower: Way, upper: Way, upright_count: Int) -> Finding {
-  claim result.load.job == job
-
-  load = if lower == upper {
-    all_one_way(job, lower)
+fn Trial.run(self, upright_count: Int) -> Finding {
+  load = if @lower == @upper {
+    all_one_way(@job, @lower)
   } else {
-    mixing.best_load(job, lower, upper, max(upright_count + 1, grid.best_count_in_any_way(job)))
+    least = max(upright_count + 1, grid.best_count_in_any_way(@job))
+    mixing.best_load(@job, @lower, @upper, least)
   }
 
-  Finding { rank: Rank.of(load), load }
+  Finding { trial: self, rank: Rank.of(load), load }
 }
 
 fn all_one_way(job: Job, way: Way) -> Load {
