@@ -84,13 +84,7 @@ pub fn inspect(job: Job, take layers: List<Layer>, take ways: List<Way>) -> Load
   if job.height_of(ways) > job.headroom() { fail Fault.too_tall }
   if carton_count(layers) > job.cartons_by_weight() { fail Fault.too_heavy }
   if layers.any(layer => layer.is_empty()) { fail Fault.empty_layer }
-  for level, layer in layers {
-    if geometry.repeats(layers, level) and ways[level] == ways[level - 2] { continue }
-    retyped = job.retyped(ways[level])
-    check_placement(retyped, layer)
-    check_no_overlap(layer)
-    check_support(retyped, layers[..level], layer)
-  }
+  check_layers(job, layers, ways)
 
   carried = crush.loads(job, layers)
   for level, way in ways {
@@ -120,6 +114,40 @@ pub fn inspect_upright(job: Job, take layers: List<Layer>) -> Load {
 
 pub spec fn Load.is_upright(self) -> Bool {
   every way in @ways { way == :upright }
+}
+
+fn check_layers(job: Job, layers: [Layer], ways: [Way]) {
+  proved require ways.size == layers.size
+  claim succeeds == every level in 0..layers.size {
+    rules.is_sound_layer(rules.retyped(job, ways[level]), layers, level)
+  }
+
+  for level, way in ways {
+    invariant every done in 0..level {
+      rules.is_sound_layer(rules.retyped(job, ways[done]), layers, done)
+    }
+
+    if geometry.repeats(layers, level) and way == ways[level - 2] {
+      proof repeat_is_sound(rules.retyped(job, way), layers, level)
+    } else {
+      check_layer(job.retyped(way), layers, level)
+    }
+  }
+}
+
+proof fn repeat_is_sound(job: Job, layers: [Layer], level: Int) {
+  require 3 <= level < layers.size, rules.is_sound_layer(job, layers, level - 2)
+  require layers[level] == layers[level - 2], layers[level - 1] == layers[level - 3]
+  claim rules.is_sound_layer(job, layers, level)
+}
+
+fn check_layer(job: Job, layers: [Layer], level: Size) {
+  proved require level < layers.size
+  claim succeeds == rules.is_sound_layer(job, layers, level)
+
+  check_placement(job, layers[level])
+  check_no_overlap(layers[level])
+  check_support(job, layers[..level], layers[level])
 }
 
 fn check_placement(job: Job, layer: [Rect]) {

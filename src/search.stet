@@ -40,9 +40,10 @@ pub fn best_load(job: Job) -> Load {
 
 // Returns a load that was found for another form of the job, turned to suit it and checked again.
 pub fn suited_to(job: Job, take load: Load) -> Load {
-  proved require rules.is_same_pallet(job.pallet, load.job.pallet)
   claim result.job == job and result.ways == (old load).ways
-  claim have_same_figures(result, old load)
+  claim if rules.is_same_pallet(job.pallet, (old load).job.pallet) {
+    have_same_figures(result, old load)
+  }
 
   if load.job == job { return load }
 
@@ -53,7 +54,12 @@ pub fn suited_to(job: Job, take load: Load) -> Load {
     geometry.transposed(load.layers)
   }
 
-  proof overhang_is_kept(job, found.job, found.layers, layers)
+  prove if rules.is_same_pallet(job.pallet, found.job.pallet) {
+    rules.most_overhang(job, layers) == rules.most_overhang(found.job, found.layers)
+  } by {
+    overhang_is_kept(job, found.job, found.layers, layers)
+  }
+
   inspection.inspect(job, layers, load.ways) catch _ {
     panic("the form in which a job is given makes no load unsafe")
   }
