@@ -28,9 +28,11 @@ x runs along the first side given in `--pallet` and y along the second, from one
 
 | Option | Meaning | Default |
 |-|-|-|
-| `--carton LxWxH` | The carton's size. It stays upright | required |
+| `--carton LxWxH` | The carton's size when it's upright | required |
 | `--weight` | The weight of one carton | required |
-| `--crush` | The most weight that may rest on one carton | required |
+| `--crush` | The most weight that may rest on one upright carton | required |
+| `--side-crush` | Allows cartons on their side, with the shorter of L and W vertical, and gives their crush limit that way | not allowed |
+| `--end-crush` | The same for cartons on their end, with the longer vertical. It's refused if L equals W | not allowed |
 | `--pallet LxW` | The deck's size | required |
 | `--max-height`, `--max-weight` | The limits for the loaded pallet | required |
 | `--deck-height`, `--pallet-weight` | What the empty pallet takes from those limits | 0 |
@@ -38,39 +40,49 @@ x runs along the first side given in `--pallet` and y along the second, from one
 | `--support` | The percentage of each base that has to be supported. One above 0 and at most 1 is refused, as it looks like a fraction | 75 |
 | `--json` | Print the counts, totals and positions as JSON | |
 
-Use one unit for all lengths and one for all weights, such as mm and kg, or inches and pounds. A number may have three decimal places. Lengths go up to 100,000 and weights up to 10,000,000. A job is refused if its best plain grid holds more than 1000000 cartons, within all of its limits.
+Use one unit for all lengths and one for all weights, such as mm and kg, or inches and pounds. A number may have three decimal places. Lengths go up to 100,000 and weights up to 10,000,000. A job is refused if its best plain grid holds more than 1000000 cartons in any allowed way up, within all of its limits.
 
 It exits with 0 if it found a load, 1 if not even one carton fits, 2 for a wrong option or a job that's too large, 3 if the output couldn't be written, and 141 if its reader went away, as after `| head`.
 
 It searches up to four orders of the sides at once, on as many cores. On four, an ordinary job takes under a second, or about two if a layer has hundreds of cartons, and a million cartons take 3 to 10 seconds and 200 MB to 1 GB. On one core it takes up to four times as long. The time also grows with the number of contacts, so it can be minutes if very thin cartons cross, each resting on thousands of others.
 
+## Laying cartons down
+`--carton 570x240x280 --weight 8 --crush 100 --pallet 1200x1000 --deck-height 144 --max-height 1800 --max-weight 1000` holds 40, and with `--side-crush 60` it holds at least 46. A limit of 0 allows that way with nothing on top.
+
+All cartons in a layer are the same way up. A carton's support is a share of the face that it rests on, and its crush limit is that of its own way. Each allowed way is searched by itself, and each is tried under each other one, with one change of way in a load. Cartons are only laid down if the load then holds more, and among loads with as many cartons, the one with the most upright wins.
+
+With either option, the report names each layer's way, gives the greatest load for each way that's used, adds `size z` to the table, and has a line `Upright only` with what the job holds without the options. The JSON gains `upright_count`, `layer_ways` ("upright", "side" or "end") and each carton's `size_z`.
+
+With both options, on four cores, an ordinary job takes under a second, or up to about 7 seconds if it has overhang and hundreds of cartons in a layer. A million cartons take up to about half a minute, and may need over 1 GB.
+
 ## What's proved, and what's tested
 src/rules.stet states the rules. The proofs cover any job, but only calls that return.
 
 **Every load that the search returns is proved to keep these rules:**
-- No two cartons in a layer overlap, and none sticks out by more than the overhang.
-- No layer is empty. Every carton rests on the deck or on the layer below, with at least the required share of its base.
-- No carton's exact load is over the crush limit, with weight passed down by contact area.
+- Each layer's cartons are all one way up, which the job allows. No two of them overlap, and none sticks out by more than the overhang.
+- No layer is empty. Every carton rests on the deck or on the layer below, with at least the required share of the face that it rests on.
+- No carton's exact load is over the crush limit for its way, with weight passed down by contact area.
 - The load is within the height and weight limits.
-- It holds no fewer cartons than any valid plain grid, facing either way and placed anywhere in steps of 0.001. A grid counts if all of its places, filled or not, keep the overhang and support rules.
+- The best upright load, for the job or for its carton retyped another way up, holds no fewer cartons than any valid plain grid that way up, facing either way and placed anywhere in steps of 0.001. A grid counts if all of its places, filled or not, keep the overhang and support rules.
 
 The first four are checked on every call. What's proved is that the check lets no unsafe stack through, and that the search can't return a stack without it.
 
 **These are proved too:**
-- Swapping the pallet's sides, the carton's length and width, or both, changes neither the count, the number of layers nor the most overhang. The count is the highest that the search finds in any of those orders. A load from another order is turned to suit the job and checked again, and that it passes is only tested.
-- No search is made for a support above 0 and at most 1, or for a job with a valid plain grid of over a million cartons. That other jobs aren't refused is only tested.
+- Swapping the pallet's sides, the carton's length and width, or both, changes neither the count, the number of layers nor the most overhang of the best upright load. The count is the highest that the search finds in any of those orders. A load from another order is turned to suit the job and checked again, and that it passes is only tested.
+- No search is made for a support above 0 and at most 1, or for a job with a valid plain grid of over a million cartons in any allowed way. That other jobs aren't refused is only tested.
 - When it exits with 1 or 2, it has printed no load, and has reported an error. The error's words are only tested.
 - The best plain grid always passes the check, and laying it out always ends and never panics.
 - The check accepts every safe stack, unless rounding its shares up takes a load over the crush limit.
 - The list that the table and the JSON are made from has each checked carton once, with its layer, position and size, and its support rounded down. Its load is the one that was checked, to the nearest 0.001, so the exact load is less than 0.0005 above it.
 - The count, height, weight, most overhang, least support and greatest load are worked out rightly. Putting them and the list into text is only tested.
-- When the search weighs a stack against its best so far, it keeps the better one by the order in NOTES.md, if that passes the check. Which stacks it tries is only tested, and so is keeping the safe part of one that's too tall.
+- When the search of one way weighs a stack against its best so far, it keeps the better one by the order in NOTES.md, if that passes the check. Which stacks it tries is only tested, and so is keeping the safe part of one that's too tall.
 - Once it has a load to print, it exits with 0 if all of the text was written, and with 3 if the write failed.
 
 **These are only tested,** mostly against a plain model that uses exact fractions. The generated jobs have tiny sizes, the sizes of real pallets, and very large numbers.
+- Choosing among the ways: that one more way never loses a carton, that none is laid down without a gain, that the load holds what each retyped job does, and that the order of the sides doesn't matter. So are which mixed stacks are tried, and that the most upright wins a tie.
 - Reading the options, searching for the job that they describe and printing that load, or saying why no carton fits.
 - The text of the report and the JSON. Every figure is worked out again from the printed positions, and the drawings are read back and compared with the cartons.
 - That a printed load is above the exact one by no more than NOTES.md allows, and that the count given for the best plain grid isn't too high.
 - How dense the layers are. On small decks they match a search of every guillotine cut, and on six hard pinwheel decks they hold the most that's possible.
-- That ordinary jobs take under two seconds, and that tall, narrow and thin-carton jobs take seconds. Nothing about time is proved.
+- That ordinary jobs take under two seconds, or five with every way allowed, and that tall, narrow and thin-carton jobs take seconds. Nothing about time is proved.
 - That the check, the search and the printing finish without a panic, up to a million cartons. Overflow is checked at run time, so it would stop the program and not give a wrong answer. Only the plain grid's count is capped, so a job whose upper layers are far wider than the deck can still run out of memory.
