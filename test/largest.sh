@@ -39,3 +39,9 @@ expect_at_least 4 --carton 100000x100000x100000 --pallet 100000x100000 --max-hei
   --overhang 100000 --support 0 --crush 10000000 --max-weight 10000000
 expect_at_least 1000 --carton 0.001x0.001x0.001 --pallet 100000x100000 --max-height 100000 \
   --weight 10000 --crush 10000000 --max-weight 10000000
+
+# Nearly a million cartons with every way allowed, in thin cartons that could cross by the thousand.
+# The best plain grid holds 872,720.
+expect_at_least 872721 --carton 1000x0.011x200 --max-height 1790 --crush 100000 \
+  --side-crush 100000 --end-crush 100000
+expect_at_least 900000 --carton 400x300x0.02 --crush 1000000 --side-crush 1000 --end-crush 1000
