@@ -4,6 +4,7 @@ import ./inspection { Load }
 import ./job { Job, Way }
 import ./merit { Rank }
 import ./mixing
+import ./rules
 import ./search
 import ./grid
 
@@ -12,6 +13,13 @@ pub data Answer { load: Load, upright_count: Int }
 
 pub fn best_answer(job: Job) -> Answer {
   claim result.load.job == job
+  claim search.best_load(rules.retyped(job, :upright)) returns _
+    and result.upright_count
+      == rules.total_cartons(search.best_load(rules.retyped(job, :upright)).layers)
+
+  // Cartons are only laid down for a gain.
+  claim rules.total_cartons(result.load.layers) >= result.upright_count
+  claim result.load.is_upright() or rules.total_cartons(result.load.layers) > result.upright_count
 
   var best = search.best_load(job.retyped(:upright))
   upright_count = best.count()
