@@ -68,8 +68,9 @@ src/rules.stet states the rules. The proofs cover any job, but only calls that r
 The first four are checked on every call. What's proved is that the check lets no unsafe stack through, and that the search can't return a stack without it.
 
 **These are proved too:**
+- Allowing one more way up never gives fewer cartons, if both jobs are searched.
 - The load never holds fewer than the job does with neither option, which is its `upright_count`, and no carton is laid down unless it holds more.
-- Swapping the pallet's sides, the carton's length and width, or both, changes neither the count, the number of layers nor the most overhang of the best upright load. The count is the highest that the search finds in any of those orders. A load from another order is turned to suit the job and checked again, and that it passes is only tested.
+- Swapping the pallet's sides, the carton's length and width, or both, changes neither the count, the number of layers nor the most overhang. The upright count is the highest that the search finds in any of those orders. A load from another order is turned to suit the job and checked again, and that it passes is only tested.
 - No search is made for a support above 0 and at most 1, or for a job with a valid plain grid of over a million cartons in any allowed way. That other jobs aren't refused is only tested.
 - When it exits with 1 or 2, it has printed no load, and has reported an error. The error's words are only tested.
 - The best plain grid always passes the check, and laying it out always ends and never panics.
@@ -80,7 +81,7 @@ The first four are checked on every call. What's proved is that the check lets n
 - Once it has a load to print, it exits with 0 if all of the text was written, and with 3 if the write failed.
 
 **These are only tested,** mostly against a plain model that uses exact fractions. The generated jobs have tiny sizes, the sizes of real pallets, and very large numbers.
-- Choosing among the ways: that one more way never loses a carton, that the load holds what each retyped job does, and that the order of the sides doesn't matter. So are which mixed stacks are tried, and that the most upright wins a tie.
+- Choosing among the ways: that the load holds what each laid way's retyped job does, and so its plain grid. So are which mixed stacks are tried, and that the most upright wins a tie.
 - Reading the options, searching for the job that they describe and printing that load, or saying why no carton fits.
 - The text of the report and the JSON. Every figure is worked out again from the printed positions, and the drawings are read back and compared with the cartons.
 - That a printed load is above the exact one by no more than NOTES.md allows, and that the count given for the best plain grid isn't too high.

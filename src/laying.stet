@@ -21,6 +21,22 @@ pub fn best_answer(job: Job) -> Answer {
   claim rules.total_cartons(result.load.layers) >= result.upright_count
   claim result.load.is_upright() or rules.total_cartons(result.load.layers) > result.upright_count
 
+  // The load is the best laid one if that holds more, and otherwise the best upright one.
+  claim if may_gain(job, result.upright_count) {
+    best_laid(job.with_long_sides_first(), result.upright_count) returns _
+  }
+
+  claim if may_gain(job, result.upright_count)
+      and best_laid(job.with_long_sides_first(), result.upright_count).rank.count
+        > result.upright_count {
+    search.have_same_figures(
+      result.load,
+      best_laid(job.with_long_sides_first(), result.upright_count).load,
+    )
+  } else {
+    search.have_same_figures(result.load, search.best_load(rules.retyped(job, :upright)))
+  }
+
   var best = search.best_load(job.retyped(:upright))
   upright_count = best.count()
   if may_gain(job, upright_count) {
@@ -30,6 +46,48 @@ pub fn best_answer(job: Job) -> Answer {
   }
 
   Answer { load: search.suited_to(job, best), upright_count }
+}
+
+pub proof fn more_ways_never_hold_fewer(job: Job, more: Job) {
+  require rules.only_adds_ways(job, more)
+
+  claim if best_answer(job) returns first {
+    if best_answer(more) returns second {
+      rules.total_cartons(first.load.layers) <= rules.total_cartons(second.load.layers)
+    }
+  }
+
+  if best_answer(job) returns first {
+    more_trials_rank_no_lower(
+      job.with_long_sides_first(),
+      more.with_long_sides_first(),
+      first.upright_count,
+    )
+  }
+}
+
+proof fn more_trials_rank_no_lower(job: Job, more: Job, upright_count: Size) {
+  require rules.only_adds_ways(job, more)
+  claim if best_laid(job, upright_count) returns first {
+    if best_laid(more, upright_count) returns second { first.rank.count <= second.rank.count }
+  } by {
+    prove if best_laid(job, upright_count) returns first { first.trial.is_for(more) }
+    prove if best_laid(job, upright_count) returns first {
+      trials(more, false).has(first.trial) or trials(more, true).has(first.trial)
+    }
+  }
+}
+
+pub proof fn order_of_sides_is_ignored(a: Job, b: Job) {
+  require rules.is_same_job(a, b)
+
+  claim if best_answer(a) returns first {
+    if best_answer(b) returns second { search.have_same_figures(first.load, second.load) }
+  }
+
+  prove a.with_long_sides_first() == b.with_long_sides_first()
+
+  search.order_of_sides_is_ignored(rules.retyped(a, :upright), rules.retyped(b, :upright))
 }
 
 fn may_gain(job: Job, upright_count: Int) -> Bool {
@@ -46,23 +104,49 @@ fn Trial.new(job: Job, lower: Way, upper: Way) -> Trial {
 
 // Returns the trials that have two ways, or else those that have one.
 fn trials(job: Job, is_mixed: Bool) -> List<Trial> {
-  ways = job.allowed_ways()
+  claim every trial in result { trial.is_for(job) }
+  claim every trial: Trial {
+    if trial.is_for(job) and (trial.lower != trial.upper) == is_mixed { result.has(trial) }
+  }
+
   var found = List<Trial>()
-  for lower in ways {
-    for upper in ways {
-      if (lower != upper) == is_mixed and (lower != :upright or upper != :upright) {
-        found.push(Trial(job, lower, upper))
-      }
-    }
+  if job.allows(:side) and not is_mixed { found.push(Trial(job, :side, :side)) }
+  if job.allows(:end) and not is_mixed { found.push(Trial(job, :end, :end)) }
+  if is_mixed {
+    found.append(in_both_orders(job, :upright, :side))
+    found.append(in_both_orders(job, :upright, :end))
+    found.append(in_both_orders(job, :side, :end))
   }
 
   found
+}
+
+fn in_both_orders(job: Job, a: Way, b: Way) -> List<Trial> {
+  if job.allows(a) and job.allows(b) { [Trial(job, a, b), Trial(job, b, a)] } else { [] }
+}
+
+spec fn Trial.is_for(self, job: Job) -> Bool {
+  rules.is_allowed(job, @lower)
+    and rules.is_allowed(job, @upper)
+    and (@lower != :upright or @upper != :upright)
+    and @job == job.limited_to(@lower, @upper)
 }
 
 type Finding { trial: Trial, load: Load, rank: Rank }
   claim @load.job == @trial.job and @rank.measures(@load)
 
 fn best_laid(job: Job, upright_count: Int) -> Finding {
+  claim result.trial.is_for(job)
+  claim result.trial.run(upright_count) returns _
+    and result.trial.run(upright_count).rank == result.rank
+  claim every trial in trials(job, false) {
+    trial.run(upright_count) returns _ and trial.run(upright_count).rank <= result.rank
+  }
+
+  claim every trial in trials(job, true) {
+    trial.run(upright_count) returns _ and trial.run(upright_count).rank <= result.rank
+  }
+
   // A trial of one way uses several cores by itself.
   (alone, mixed) = (trials(job, false), trials(job, true))
   var findings = List.filled_by(alone.size, at => alone[at].run(upright_count))
@@ -72,6 +156,8 @@ fn best_laid(job: Job, upright_count: Int) -> Finding {
 }
 
 fn Trial.run(self, upright_count: Int) -> Finding {
+  claim result.trial == self
+
   load = if @lower == @upper {
     all_one_way(@job, @lower)
   } else {
