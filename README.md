@@ -63,7 +63,7 @@ src/rules.stet states the rules. The proofs cover any job, but only calls that r
 - No layer is empty. Every carton rests on the deck or on the layer below, with at least the required share of the face that it rests on.
 - No carton's exact load is over the crush limit for its way, with weight passed down by contact area.
 - The load is within the height and weight limits.
-- The best upright load, for the job or for its carton retyped another way up, holds no fewer cartons than any valid plain grid that way up, facing either way and placed anywhere in steps of 0.001. A grid counts if all of its places, filled or not, keep the overhang and support rules.
+- It holds no fewer cartons than any valid plain grid in any allowed way up, facing either way and placed anywhere in steps of 0.001. A grid counts if all of its places, filled or not, keep the overhang and support rules.
 
 The first four are checked on every call. What's proved is that the check lets no unsafe stack through, and that the search can't return a stack without it.
 
@@ -81,7 +81,7 @@ The first four are checked on every call. What's proved is that the check lets n
 - Once it has a load to print, it exits with 0 if all of the text was written, and with 3 if the write failed.
 
 **These are only tested,** mostly against a plain model that uses exact fractions. The generated jobs have tiny sizes, the sizes of real pallets, and very large numbers.
-- Choosing among the ways: that the load holds what each laid way's retyped job does, and so its plain grid. So are which mixed stacks are tried, and that the most upright wins a tie.
+- Choosing among the ways: that the load holds what each laid way's retyped job does. So are which mixed stacks are tried, and that the most upright wins a tie.
 - Reading the options, searching for the job that they describe and printing that load, or saying why no carton fits.
 - The text of the report and the JSON. Every figure is worked out again from the printed positions, and the drawings are read back and compared with the cartons.
 - That a printed load is above the exact one by no more than NOTES.md allows, and that the count given for the best plain grid isn't too high.

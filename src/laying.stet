@@ -1,4 +1,6 @@
 // Decides whether to lay cartons down, and how.
+part proofs/laying
+
 import parallel
 import ./inspection { Load }
 import ./job { Job, Way }
@@ -16,6 +18,8 @@ pub fn best_answer(job: Job) -> Answer {
   claim search.best_load(rules.retyped(job, :upright)) returns _
     and result.upright_count
       == rules.total_cartons(search.best_load(rules.retyped(job, :upright)).layers)
+
+  claim rules.is_no_fewer_in_any_way(job, rules.total_cartons(result.load.layers))
 
   // Cartons are only laid down for a gain.
   claim rules.total_cartons(result.load.layers) >= result.upright_count
@@ -43,7 +47,13 @@ pub fn best_answer(job: Job) -> Answer {
     // These searches get the sides in one order, so the order that they came in can't matter.
     laid = best_laid(job.with_long_sides_first(), upright_count).load
     if laid.count() > upright_count { best = laid }
+    proof grids_of_each_way_turn(job.with_long_sides_first(), job, rules.total_cartons(best.layers))
+  } else {
+    proof weight_limits_each_grid(job, upright_count)
   }
+
+  prove beats_laid_grids(job, rules.total_cartons(best.layers))
+  prove rules.is_no_fewer_in_any_way(job, rules.total_cartons(best.layers))
 
   Answer { load: search.suited_to(job, best), upright_count }
 }
@@ -137,6 +147,7 @@ type Finding { trial: Trial, load: Load, rank: Rank }
 
 fn best_laid(job: Job, upright_count: Int) -> Finding {
   claim result.trial.is_for(job)
+  claim beats_laid_grids(job, result.rank.count)
   claim result.trial.run(upright_count) returns _
     and result.trial.run(upright_count).rank == result.rank
   claim every trial in trials(job, false) {
@@ -152,11 +163,16 @@ fn best_laid(job: Job, upright_count: Int) -> Finding {
   var findings = List.filled_by(alone.size, at => alone[at].run(upright_count))
   findings.append(parallel.filled_by(mixed.size, at => mixed[at].run(upright_count)))
   winner = findings.find_max_by(finding => finding.rank) else panic("the job allows laying")
+  prove if job.allows(:side) { alone.has(Trial(job, :side, :side)) }
+  prove if job.allows(:end) { alone.has(Trial(job, :end, :end)) }
   findings.remove(winner)
 }
 
 fn Trial.run(self, upright_count: Int) -> Finding {
   claim result.trial == self
+  claim if @lower == @upper {
+    rules.is_no_fewer_than_any_grid(rules.retyped(@job, @lower), result.rank.count)
+  }
 
   load = if @lower == @upper {
     all_one_way(@job, @lower)

@@ -1,0 +1,59 @@
+// Shows that the answer holds no fewer than any plain grid of cartons that are laid down.
+part of laying
+
+spec fn beats_laid_grids(job: Job, count: Int) -> Bool {
+  beats_grids(job, :side, count) and beats_grids(job, :end, count)
+}
+
+spec fn beats_grids(job: Job, way: Way, count: Int) -> Bool {
+  not rules.is_allowed(job, way) or rules.is_no_fewer_than_any_grid(rules.retyped(job, way), count)
+}
+
+spec fn turned(plain: rules.PlainGrid) -> rules.PlainGrid {
+  rules.PlainGrid {
+    ..plain,
+    x: plain.y,
+    y: plain.x,
+    length: plain.width,
+    width: plain.length,
+    columns: plain.rows,
+    rows: plain.columns,
+  }
+}
+
+proof fn grid_turns(a: Job, b: Job, plain: rules.PlainGrid) {
+  require rules.is_same_job(a, b), rules.is_valid_grid(b, plain)
+  claim if a.pallet == b.pallet {
+    rules.is_valid_grid(a, plain)
+  } else {
+    rules.is_valid_grid(a, turned(plain))
+  }
+}
+
+proof fn grids_turn(a: Job, b: Job, count: Int) {
+  require rules.is_same_job(a, b), rules.is_no_fewer_than_any_grid(a, count)
+  claim rules.is_no_fewer_than_any_grid(b, count)
+
+  prove every plain: rules.PlainGrid {
+    if rules.is_valid_grid(b, plain) { count >= plain.count }
+  } by {
+    if rules.is_valid_grid(b, plain) { grid_turns(a, b, plain) }
+  }
+}
+
+proof fn grids_of_each_way_turn(a: Job, b: Job, count: Int) {
+  require rules.is_same_job(a, b), beats_laid_grids(a, count)
+  claim beats_laid_grids(b, count)
+
+  if rules.is_allowed(a, :side) {
+    grids_turn(rules.retyped(a, :side), rules.retyped(b, :side), count)
+  }
+
+  if rules.is_allowed(a, :end) {
+    grids_turn(rules.retyped(a, :end), rules.retyped(b, :end), count)
+  }
+}
+
+proof fn weight_limits_each_grid(job: Job, count: Int) {
+  claim if count >= job.cartons_by_weight() { beats_laid_grids(job, count) }
+}
