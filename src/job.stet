@@ -106,11 +106,7 @@ pub fn Job.height_of(self, ways: [Way]) -> Int {
   claim result == rules.height_of(self, ways)
 
   var height = 0
-  for level, way in ways {
-    invariant height == rules.height_of(self, ways[..level])
-
-    height += @retyped(way).carton.height
-  }
+  for way in ways { height += @retyped(way).carton.height }
 
   height
 }

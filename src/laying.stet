@@ -81,7 +81,6 @@ proof fn more_trials_rank_no_lower(job: Job, more: Job, upright_count: Size) {
   claim if best_laid(job, upright_count) returns first {
     if best_laid(more, upright_count) returns second { first.rank.count <= second.rank.count }
   } by {
-    prove if best_laid(job, upright_count) returns first { first.trial.is_for(more) }
     prove if best_laid(job, upright_count) returns first {
       trials(more, false).has(first.trial) or trials(more, true).has(first.trial)
     }
@@ -94,8 +93,6 @@ pub proof fn order_of_sides_is_ignored(a: Job, b: Job) {
   claim if best_answer(a) returns first {
     if best_answer(b) returns second { search.have_same_figures(first.load, second.load) }
   }
-
-  prove a.with_long_sides_first() == b.with_long_sides_first()
 
   search.order_of_sides_is_ignored(rules.retyped(a, :upright), rules.retyped(b, :upright))
 }

@@ -29,8 +29,6 @@ pub fn Merit.of(job: Job, layers: [Layer]) -> Merit {
 
   var fullness = 0, interlock = 0, bridging = List.filled(layers.size, 0)
   for level in 1..layers.size {
-    invariant fullness == rules.cartons_below_top(layers[..min(level, layers.size)])
-
     // `interlock` is the total so far, and `bridging` has each layer's part of it.
     invariant interlock == rules.bridging_cartons(layers[..min(level, layers.size)])
     invariant every done in 1..min(level, layers.size) {
@@ -73,9 +71,6 @@ pub fn Rank.of(load: Load) -> Rank {
 
   var upright = 0
   for level, way in load.ways {
-    invariant upright
-      == range_list(0, level).sum(done => rules.upright_at(load.layers, load.ways, done))
-
     if way == :upright { upright += load.layers[level].size }
   }
 

@@ -126,7 +126,6 @@ fn placements(load: Load) -> List<Placement> {
 
   var cartons = List<Placement>(), z: Int = load.job.pallet.deck_height
   for level, layer in load.layers {
-    invariant z == load.job.pallet.deck_height + rules.height_of(load.job, load.ways[..level])
     invariant cartons.size == rules.total_cartons(load.layers[..level])
     invariant every done in 0..level {
       lists_layer(

@@ -161,8 +161,6 @@ proof fn columns_are_acceptable(job: Job, layers: [Layer], bottom: [Rect]) {
   require layers.size <= column_height(job), rules.total_cartons(layers) <= job.cartons_by_weight()
   claim inspection.is_acceptable_upright(job, layers)
 
-  prove rules.is_within_limits(job, layers, layers.size * job.carton.height)
-
   // Each carton stands on the deck or on its twin, and carries only its own column.
   prove every level in 0..layers.size {
     every base in layers[level] { rules.is_supported(job, layers, level, base) }
