@@ -8,6 +8,9 @@ pub data Rect { x: Int, y: Int, length: Int, width: Int }
 // The bases of one layer's cartons. The search keeps them in order of x and then y.
 pub type Layer = List<Rect>
 
+// A distance along each of the deck's axes.
+pub data Offset { x: Int, y: Int }
+
 pub fn Rect.moved(self, dx: Int, dy: Int) -> Rect { Rect { ..self, x: @x + dx, y: @y + dy } }
 
 pub fn deck(job: Job) -> Rect {

@@ -1,6 +1,6 @@
 // The spec's rules in their slowest and plainest form. This calls none of the program's functions.
 import big { Integer }
-import ./geometry { Layer, Rect }
+import ./geometry { Layer, Offset, Rect }
 import ./job { Job, Way }
 
 data Fraction { numerator: Integer, denominator: Integer }
@@ -155,6 +155,28 @@ pub fn most_overhang(job: Job, layers: [Layer]) -> Int {
   ]))
 
   max(past_edges.max() else 0, 0)
+}
+
+// Returns the average of the cartons' centers minus the middle of the deck, along x and along y.
+fn exact_off_center(job: Job, layers: [Layer]) -> (Fraction, Fraction) {
+  bases = layers.flat_map(layer => layer)
+  var x = whole(-job.pallet.length).scaled(1, 2), y = whole(-job.pallet.width).scaled(1, 2)
+  for base in bases {
+    x = x.plus(whole(base.x).plus(whole(base.length).scaled(1, 2)).scaled(1, bases.size))
+    y = y.plus(whole(base.y).plus(whole(base.width).scaled(1, 2)).scaled(1, bases.size))
+  }
+
+  (x, y)
+}
+
+// `nearest` takes a half upward, which is toward zero for a number that's below it.
+fn Fraction.nearest_toward_zero(self) -> Int {
+  if @exceeds(0) { -@scaled(-1, 1).nearest() } else { @nearest() }
+}
+
+pub fn off_center(job: Job, layers: [Layer]) -> Offset {
+  (x, y) = exact_off_center(job, layers)
+  Offset { x: x.nearest_toward_zero(), y: y.nearest_toward_zero() }
 }
 
 // Writes a number of thousandths with no more decimal places than it needs.
