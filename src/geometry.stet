@@ -13,6 +13,10 @@ pub data Offset { x: Int, y: Int }
 
 pub fn Rect.moved(self, dx: Int, dy: Int) -> Rect { Rect { ..self, x: @x + dx, y: @y + dy } }
 
+pub fn moved(layers: [Layer], slide: Offset) -> List<Layer> {
+  layers.map(layer => layer.map(base => base.moved(slide.x, slide.y)))
+}
+
 pub fn deck(job: Job) -> Rect {
   Rect { x: 0, y: 0, length: job.pallet.length, width: job.pallet.width }
 }

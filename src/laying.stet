@@ -2,6 +2,7 @@
 part proofs/laying
 
 import parallel
+import ./geometry { Offset }
 import ./inspection { Load }
 import ./job { Job, Way }
 import ./merit { Rank }
@@ -10,11 +11,12 @@ import ./rules
 import ./search
 import ./grid
 
-// `upright_count` is what the job holds if no carton may be laid down.
-pub data Answer { load: Load, upright_count: Int }
+// `upright_count` is what the job holds if no carton may be laid down. `moved` is given if the
+// load has been centered, and is what that added to every carton's position.
+pub data Answer { load: Load, upright_count: Int, moved: Offset? = none }
 
 pub fn best_answer(job: Job) -> Answer {
-  claim result.load.job == job
+  claim result.load.job == job and result.moved is none
   claim search.best_load(rules.retyped(job, :upright)) returns _
     and result.upright_count
       == rules.total_cartons(search.best_load(rules.retyped(job, :upright)).layers)

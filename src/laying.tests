@@ -2,7 +2,7 @@ import ./model
 import ./samples { RealJob, SmallJob, SmallLimits }
 
 fn checked_load(job: Job) -> Load {
-  Answer { load, upright_count } = best_answer(job)
+  Answer { load, upright_count, .. } = best_answer(job)
   expect model.is_valid_with_ways(job, load.layers, load.ways)
   for way in Way.all {
     retyped = model.tipped(job, way) else continue

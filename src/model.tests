@@ -179,6 +179,35 @@ pub fn off_center(job: Job, layers: [Layer]) -> Offset {
   Offset { x: x.nearest_toward_zero(), y: y.nearest_toward_zero() }
 }
 
+pub fn slid(layers: [Layer], x: Int, y: Int) -> List<Layer> {
+  layers.map(layer => layer.map(base => Rect { ..base, x: base.x + x, y: base.y + y }))
+}
+
+fn Fraction.is_no_larger_than(self, other: Fraction) -> Bool {
+  (own, others) = (@numerator.mul(other.denominator), other.numerator.mul(@denominator))
+  own.mul(own).compare(others.mul(others)) <= 0
+}
+
+// Checks that `after` is `found` with `moved` added, and that it's safe and was centered rightly.
+pub fn check_slide(job: Job, found: [Layer], ways: [Way], moved: Offset, after: [Layer]) {
+  expect after == slid(found, moved.x, moved.y)
+  expect is_valid_with_ways(job, after, ways)
+
+  (old_x, old_y) = exact_off_center(job, found)
+  (new_x, new_y) = exact_off_center(job, after)
+  expect new_x.is_no_larger_than(old_x) and new_y.is_no_larger_than(old_y)
+
+  off = off_center(job, found)
+  if is_valid_with_ways(job, slid(found, -off.x, -off.y), ways) {
+    expect moved == Offset { x: -off.x, y: -off.y }
+  }
+
+  // Along an axis where it stopped short, it can't go any further.
+  (short_x, short_y) = (-off.x - moved.x, -off.y - moved.y)
+  expect short_x == 0 or not is_valid_with_ways(job, slid(after, short_x.sign(), 0), ways)
+  expect short_y == 0 or not is_valid_with_ways(job, slid(after, 0, short_y.sign()), ways)
+}
+
 // Writes a number of thousandths with no more decimal places than it needs.
 pub fn decimal(thousandths: Int) -> Text {
   var digits = "{thousandths.abs() / 1000}.{(thousandths.abs() % 1000).zero_pad(3)}"
