@@ -8,7 +8,7 @@ import ./laying { Answer }
 pub fn centered(answer: Answer) -> Answer {
   load = answer.load
   slide = best_slide(load)
-  moved = inspection.inspect(load.job, geometry.moved(load.layers, slide), load.ways) catch _ {
+  moved = inspection.inspect(load.job, geometry.moved(load.layers, slide), copy load.ways) catch _ {
     panic("a slide changes nothing but the overhang and the support of the bottom layer")
   }
 

@@ -3,6 +3,7 @@ import cli
 import io
 import json
 import system
+import ./centering
 import ./grid
 import ./laying
 import ./options { Options }
@@ -42,11 +43,12 @@ fn main() -> u8 {
     )
   }
 
-  answer = laying.best_answer(job)
+  var answer = laying.best_answer(job)
   if answer.load.count() == 0 {
     return io.report(1, "palletize: no carton fits: {system.unquoted_line(report.why_empty(job))}")
   }
 
+  if options.center { answer = centering.centered(answer) }
   print(
     if options.json { json.encode(summary.summarize(answer)) + "\n" } else { report.text(answer) }
   )

@@ -1,8 +1,8 @@
 // These tests run the real main on a simulated machine.
 import server/scenarios { CommandResult, run_command, start_command }
 import ./drawing { Frame }
-import ./geometry { Layer, Rect }
-import ./job { Job, Way }
+import ./geometry { Layer, Offset, Rect }
+import ./job { Job, Thousandths, Way }
 import ./model { decimal }
 import ./samples { RealJob, SmallJob, SmallLimits }
 import ./summary { Summary }
@@ -105,6 +105,10 @@ fn listed_layers(printed: Summary) -> List<Layer> {
   layers
 }
 
+fn listed_offset(x: Thousandths?, y: Thousandths?) -> Offset? {
+  Offset { x: try x?.units, y: try y?.units }
+}
+
 // Works out every figure again from the printed positions.
 fn check_figures(job: Job, printed: Summary) {
   layers = listed_layers(printed)
@@ -152,6 +156,14 @@ fn check_overview(job: Job, printed: Summary, overview: Str) {
   }
 
   if printed.upright_count is some(count) { last_lines.push("Upright only   {count}") }
+  if listed_offset(printed.moved_x, printed.moved_y) is some(moved) {
+    off = model.off_center(job, layers)
+    last_lines.push(
+      "Off center     x {decimal(off.x)}, y {decimal(off.y)} "
+        + "(moved x {decimal(moved.x)}, y {decimal(moved.y)})"
+    )
+  }
+
   counts = "{model.amount(printed.count, "carton")} in {model.amount(layers.size, "layer")}"
   expect overview == """
     {counts} (the best plain grid holds {printed.plain_grid_count})
@@ -216,10 +228,11 @@ fn check_table(printed: Summary, table: Str) {
 }
 
 // Checks the JSON against the model, and then the report against the JSON.
-fn check_output(job: Job) {
+fn check_output(job: Job, centers: Bool = false) {
+  command = arguments(job) + if centers { " --center" } else { "" }
   with_tool(() => {
-    ran = run_command("{arguments(job)} --json")
-    reported = run_command(arguments(job))
+    ran = run_command("{command} --json")
+    reported = run_command(command)
     if 0 < job.min_support <= 1000 {
       for each_run in [ran, reported] { expect_refusal(each_run, ["--support", "percentage"]) }
       return
@@ -239,10 +252,17 @@ fn check_output(job: Job) {
     printed = json.decode<Summary>(ran.stdout) catch e { panic("{e}") }
     layers = listed_layers(printed)
     upright = search.best_load(jobs[0])
-    if printed.upright_count is some(count) {
-      expect count == upright.count() and layers == laying.best_answer(job).load.layers
+    if printed.upright_count is some(count) { expect count == upright.count() }
+    found = if printed.upright_count is none { upright } else { laying.best_answer(job).load }
+    expect listed_ways(printed) == found.ways
+    moved = listed_offset(printed.moved_x, printed.moved_y)
+    off_center = listed_offset(printed.off_center_x, printed.off_center_y)
+    if centers {
+      slide = moved else panic("the slide isn't given")
+      model.check_slide(job, found.layers, found.ways, slide, layers)
+      expect off_center == model.off_center(job, layers)
     } else {
-      expect layers == upright.layers
+      expect layers == found.layers and moved is none and off_center is none
     }
 
     expect model.is_valid_with_ways(job, layers, listed_ways(printed))
@@ -282,6 +302,16 @@ test "so do those of a job that allows other ways up" (small: SmallJob, limits: 
 test "so do those of a real pallet with every way allowed" (real: RealJob) with scenarios {
   set_time_limit(120s)
   check_output(real.with_ways())
+}
+
+test "so do those of a load that's centered" (small: SmallJob, limits: SmallLimits) with scenarios {
+  set_time_limit(120s)
+  check_output(small.with_ways(limits), centers: true)
+}
+
+test "so do those of a real pallet that's centered" (real: RealJob) with scenarios {
+  set_time_limit(120s)
+  check_output(real.job(), centers: true)
 }
 
 // The upper layer is the lower one's mirror image. Its corner cartons have 45 of their 330 over a
@@ -668,5 +698,247 @@ test "the report names each layer's way, and each way's greatest load" with scen
 
           """,
       }
+  })
+}
+
+// Each row has the layer, position, size and load of a carton that's fully supported.
+fn rows_json(rows: [Str]) -> Text {
+  cartons = rows.map(row => {
+    words = row.words().list()
+    names = ["x", "y", "z", "size_x", "size_y", "size_z"]
+    var members: List<Text> = [`"layer":` + words[0]]
+    for at, word in words[1..words.size - 1] { members.push(json_member(names[at], word)) }
+    members.push(json_member("support_percent", "100"))
+    members.push(json_member("load", words[words.size - 1]))
+    `{` + members.join(",") + `}`
+  })
+
+  `"cartons":[` + cartons.join(",") + `]}` + "\n"
+}
+
+fn json_member(name: Str, amount: Str) -> Text {
+  (whole, places) = amount.cut('.')
+  "\"{name}\":{whole}.{(places else "").pad_end(3, '0')}"
+}
+
+test "centering counts the cartons of every layer" with scenarios {
+  with_tool(() => {
+    expect run_command(
+      "--carton 400x400x200 --weight 10 --crush 100 --pallet 1000x700 --max-height 500 "
+        + "--max-weight 30 --center --json"
+    )
+      == CommandResult {
+        stdout: `{"count":3,"plain_grid_count":3,"layer_counts":[2,1],`
+          + `"height":400.000,"weight":30.000,"moved_x":66.667,"moved_y":0.000,`
+          + `"off_center_x":0.000,"off_center_y":0.000,`
+          + rows_json([
+            "1 166.667 150 0 400 400 10",
+            "1 566.667 150 0 400 400 0",
+            "2 166.667 150 200 400 400 0",
+          ]),
+      }
+  })
+}
+
+test "the pallet's own weight plays no part in centering" with scenarios {
+  with_tool(() => {
+    expect run_command(
+      "--carton 300x200x300 --weight 10 --crush 100 --pallet 1200x1000 --deck-height 144 "
+        + "--pallet-weight 25 --max-height 800 --max-weight 55 --center --json"
+    )
+      == CommandResult {
+        stdout: `{"count":3,"plain_grid_count":3,"layer_counts":[3],`
+          + `"height":444.000,"weight":55.000,"moved_x":50.000,"moved_y":33.333,`
+          + `"off_center_x":0.000,"off_center_y":0.000,`
+          + rows_json([
+            "1 350 333.333 144 300 200 0",
+            "1 350 533.333 144 300 200 0",
+            "1 650 333.333 144 300 200 0",
+          ]),
+      }
+  })
+}
+
+test "a lopsided load of 29 is centered" with scenarios {
+  with_tool(() => {
+    expect run_command(
+      "--carton 413x260x173 --weight 17 --crush 56 --pallet 1200x800 --max-height 1800 "
+        + "--max-weight 1000 --center --json"
+    )
+      == CommandResult {
+        stdout: `{"count":29,"plain_grid_count":24,"layer_counts":[7,7,7,7,1],`
+          + `"height":865.000,"weight":493.000,"moved_x":-55.103,"moved_y":4.483,`
+          + `"off_center_x":0.000,"off_center_y":0.000,`
+          + rows_json([
+            "1 1.897 197.983 0 260 413 51",
+            "1 261.897 14.483 0 413 260 55.25",
+            "1 261.897 274.483 0 413 260 55.25",
+            "1 261.897 534.483 0 413 260 51",
+            "1 674.897 14.483 0 413 260 55.25",
+            "1 674.897 274.483 0 413 260 55.25",
+            "1 674.897 534.483 0 413 260 51",
+            "2 1.897 197.983 173 260 413 34",
+            "2 261.897 14.483 173 413 260 38.25",
+            "2 261.897 274.483 173 413 260 38.25",
+            "2 261.897 534.483 173 413 260 34",
+            "2 674.897 14.483 173 413 260 38.25",
+            "2 674.897 274.483 173 413 260 38.25",
+            "2 674.897 534.483 173 413 260 34",
+            "3 1.897 197.983 346 260 413 17",
+            "3 261.897 14.483 346 413 260 21.25",
+            "3 261.897 274.483 346 413 260 21.25",
+            "3 261.897 534.483 346 413 260 17",
+            "3 674.897 14.483 346 413 260 21.25",
+            "3 674.897 274.483 346 413 260 21.25",
+            "3 674.897 534.483 346 413 260 17",
+            "4 1.897 197.983 519 260 413 0",
+            "4 261.897 14.483 519 413 260 4.25",
+            "4 261.897 274.483 519 413 260 4.25",
+            "4 261.897 534.483 519 413 260 0",
+            "4 674.897 14.483 519 413 260 4.25",
+            "4 674.897 274.483 519 413 260 4.25",
+            "4 674.897 534.483 519 413 260 0",
+            "5 468.397 144.483 692 413 260 0",
+          ]),
+      }
+  })
+}
+
+test "centering counts a carton on its side" with scenarios {
+  with_tool(() => {
+    expect run_command(
+      "--carton 800x200x300 --weight 10 --crush 100 --side-crush 50 --pallet 1000x700 "
+        + "--max-height 500 --max-weight 40 --center --json"
+    )
+      == CommandResult {
+        stdout: `{"count":4,"plain_grid_count":4,"upright_count":3,"layer_counts":[3,1],"layer_ways":["upright","side"],`
+          + `"height":500.000,"weight":40.000,"moved_x":0.000,"moved_y":37.500,`
+          + `"off_center_x":0.000,"off_center_y":0.000,`
+          + rows_json([
+            "1 100 87.5 0 800 200 300 6.667",
+            "1 100 287.5 0 800 200 300 3.333",
+            "1 100 487.5 0 800 200 300 0",
+            "2 100 87.5 300 800 300 200 0",
+          ]),
+      }
+  })
+}
+
+test "a slide of half a thousandth is no slide" with scenarios {
+  with_tool(() => {
+    expect run_command(
+      "--carton 1x1x1 --weight 1 --crush 0 --pallet 1.001x1.003 --max-height 1 "
+        + "--max-weight 1 --center --json"
+    )
+      == CommandResult {
+        stdout: `{"count":1,"plain_grid_count":1,"layer_counts":[1],`
+          + `"height":1.000,"weight":1.000,"moved_x":0.000,"moved_y":0.000,`
+          + `"off_center_x":0.000,"off_center_y":0.000,`
+          + rows_json(["1 0 0.001 0 1 1 0"]),
+      }
+  })
+}
+
+test "the report says how far the load was moved" with scenarios {
+  with_tool(() => {
+    expect run_command(
+      "--carton 2000x20x30 --weight 10 --crush 100 --pallet 2000x78 --max-height 60 "
+        + "--max-weight 50 --center"
+    )
+      == CommandResult {
+        stdout: """
+          5 cartons in 2 layers (the best plain grid holds 5)
+
+          Height         60 (limit 60)
+          Weight         50 (limit 50)
+          Most overhang  0 (limit 0)
+          Least support  100% (required 75%)
+          Greatest load  10 (crush limit 100)
+          Off center     x 0, y 0 (moved x 0, y 4)
+
+          Layer 1: 3 cartons, too small to draw
+
+          Layer 2: 2 cartons, too small to draw
+
+          carton  layer  x   y   z  size x  size y  support %  load
+               1      1  0  13   0    2000      20        100    10
+               2      1  0  33   0    2000      20        100    10
+               3      1  0  53   0    2000      20        100     0
+               4      2  0  13  30    2000      20        100     0
+               5      2  0  33  30    2000      20        100     0
+
+          """,
+      }
+  })
+}
+
+test "that line comes after the count for upright only" with scenarios {
+  with_tool(() => {
+    expect run_command(
+      "--carton 2000x20x30 --weight 10 --crush 100 --side-crush 5 --pallet 2000x78 "
+        + "--max-height 50 --max-weight 40 --center"
+    )
+      == CommandResult {
+        stdout: """
+          4 cartons in 2 layers (the best plain grid holds 3)
+
+          Height         50 (limit 50)
+          Weight         40 (limit 40)
+          Most overhang  0 (limit 0)
+          Least support  100% (required 75%)
+          Greatest load  6.667 (crush limit 100, upright)
+          Greatest load  0 (crush limit 5, on side)
+          Upright only   3
+          Off center     x 0, y 0 (moved x 0, y 3.75)
+
+          Layer 1: 3 cartons, upright, too small to draw
+
+          Layer 2: 1 carton, on side, too small to draw
+
+          carton  layer  x      y   z  size x  size y  size z  support %   load
+               1      1  0  12.75   0    2000      20      30        100  6.667
+               2      1  0  32.75   0    2000      20      30        100  3.333
+               3      1  0  52.75   0    2000      20      30        100      0
+               4      2  0  12.75  30    2000      30      20        100      0
+
+          """,
+      }
+  })
+}
+
+test "there's nothing to center if no carton fits" with scenarios {
+  with_tool(() => {
+    ran = run_command(
+      "--carton 1300x200x250 --weight 10 --crush 100 --pallet 1200x800 --max-height 200 "
+        + "--max-weight 1000 --center"
+    )
+    expect ran.exit_code == 1 and ran.stdout == "" and ran.stderr.contains("no carton fits")
+  })
+}
+
+test "the off-center line is there if the load moved, stayed or stopped short" with scenarios {
+  lopsided = "--carton 413x260x173 --weight 17 --crush 56 --pallet 1200x800 --max-height 1800 "
+    + "--max-weight 1000"
+
+  // The third carton is on top of one of the two that leave 10 at each end of the deck.
+  tight = "{two_columns} --pallet 820x300 --max-weight 22.5"
+  (job, figures) = each(
+    (lopsided, "x 0, y 0 (moved x -55.103, y 4.483)"),
+    ("{two_columns}", "x 0, y 0 (moved x 0, y 0)"),
+    (tight, "x -56.667, y 0 (moved x 10, y 0)"),
+    ("{tight} --overhang 5", "x -51.667, y 0 (moved x 15, y 0)"),
+    ("{tight} --overhang 100 --support 90", "x -16.667, y 0 (moved x 50, y 0)"),
+    ("{tight} --overhang 100", "x 0, y 0 (moved x 66.667, y 0)"),
+  )
+  with_tool(() => {
+    ran = run_command("{job} --center")
+    expect ran.exit_code == 0 and ran.stdout.contains(")\nOff center     {figures}\n\nLayer")
+  })
+}
+
+test "the help explains --center" with scenarios {
+  with_tool(() => {
+    help = run_command("--help").stdout.words().list().join(" ")
+    expect help.contains("--center slide the load to center its weight")
   })
 }

@@ -65,7 +65,9 @@ pub data Options {
   pallet_weight: Mass = 0,    // the weight of the empty pallet
   overhang: Distance = 0,     // how far a carton may stick out past each edge
   support: Support = 75,      // the percentage of each carton's base that has to be supported
-  json: Bool,                 // print JSON in place of the report
+  // slide the load to center its weight on the deck, as far as --overhang and --support allow
+  center: Bool,
+  json: Bool,  // print JSON in place of the report
 }
   where end_crush is none or carton.length != carton.width,
     "--end-crush needs a carton whose length and width differ, so use --side-crush"

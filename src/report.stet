@@ -2,7 +2,7 @@
 import ./drawing { Frame }
 import ./geometry { Layer }
 import ./inspection { Load }
-import ./job { Job, Way, number }
+import ./job { Job, Thousandths, Way, number }
 import ./laying { Answer }
 import ./summary { Placement, Summary, summarize }
 
@@ -40,7 +40,7 @@ fn overview(load: Load, facts: Summary) -> Text {
     Weight         {number(facts.weight.units)} (limit {number(job.pallet.weight_limit)})
     Most overhang  {number(overhang)} (limit {number(job.overhang)})
     Least support  {number(least_support.units)}% (required {number(job.min_support)}%)
-    {load_lines(load, facts)}
+    {load_lines(load, facts)}{center_line(facts) else ""}
     """
 }
 
@@ -56,6 +56,14 @@ fn load_lines(load: Load, facts: Summary) -> Text {
   if facts.upright_count is some(count) { lines.add("Upright only   {count}\n") }
   lines
 }
+
+fn center_line(facts: Summary) -> Text? {
+  off_center = along_axes(try facts.off_center_x, try facts.off_center_y)
+  moved = along_axes(try facts.moved_x, try facts.moved_y)
+  "Off center     {off_center} (moved {moved})\n"
+}
+
+fn along_axes(x: Thousandths, y: Thousandths) -> Text { "x {number(x.units)}, y {number(y.units)}" }
 
 fn way_suffix(job: Job, way: Way) -> Text {
   if job.allows_laying() { ", {way.label}" } else { "" }

@@ -1,6 +1,7 @@
-// The facts about a load that are reported, in the user's units. The optional ones are given if the
-// job allows cartons to be laid down.
+// The facts about a load that are reported, in the user's units. Those about the slide are given if
+// it was centered, and the other optional ones if the job allows cartons to be laid down.
 import json { Json }
+import ./centering
 import ./contacts
 import ./crush
 import ./geometry { Layer }
@@ -31,6 +32,10 @@ pub data Summary {
   layer_ways: List<Way>?,
   height: Thousandths,
   weight: Thousandths,
+  moved_x: Thousandths?,
+  moved_y: Thousandths?,
+  off_center_x: Thousandths?,
+  off_center_y: Thousandths?,
   cartons: List<Placement>,
 }
 
@@ -54,6 +59,7 @@ pub fn summarize(answer: Answer) -> Summary {
 
   job = answer.load.job
   count = answer.load.count()
+  off_center = answer.moved.map(_ => centering.off_center(job, answer.load.layers))
   Summary {
     count,
     plain_grid_count: grid.best_count_in_any_way(job),
@@ -62,6 +68,10 @@ pub fn summarize(answer: Answer) -> Summary {
     layer_ways: if job.allows_laying() { answer.load.ways } else { none },
     height: Thousandths.units(job.pallet.deck_height + job.height_of(answer.load.ways)),
     weight: Thousandths.units(job.pallet.weight + count * job.carton.weight),
+    moved_x: answer.moved.map(slide => Thousandths.units(slide.x)),
+    moved_y: answer.moved.map(slide => Thousandths.units(slide.y)),
+    off_center_x: off_center.map(off => Thousandths.units(off.x)),
+    off_center_y: off_center.map(off => Thousandths.units(off.y)),
     cartons: placements(answer.load),
   }
 }
