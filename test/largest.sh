@@ -45,3 +45,13 @@ expect_at_least 1000 --carton 0.001x0.001x0.001 --pallet 100000x100000 --max-hei
 expect_at_least 872721 --carton 1000x0.011x200 --max-height 1790 --crush 100000 \
   --side-crush 100000 --end-crush 100000
 expect_at_least 900000 --carton 400x300x0.02 --crush 1000000 --side-crush 1000 --end-crush 1000
+
+# Centering about a million cartons: in one layer, in 100,000 layers, and where a limit stops the
+# slide short of the middle.
+expect_at_least 1000000 --carton 1.1x1x1000 --crush 1000 --center
+expect_at_least 999995 --carton 400x300x0.01 --crush 1000000 --max-weight 999995 --center
+expect_at_least 891685 --carton 9.7x7.1x20 --crush 50.5 --overhang 10 --center
+
+# The longest sides, with a slide to match.
+expect_at_least 3 --carton 100000x100000x50000 --pallet 100000x100000 --max-height 100000 \
+  --overhang 100000 --support 0 --crush 10000000 --max-weight 3 --center
