@@ -1,4 +1,3 @@
-import ./geometry { Rect }
 import ./job { Way }
 import ./model
 import ./samples { RealJob, SmallJob, SmallLimits, roomy_job, straight, turned }

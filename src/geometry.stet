@@ -14,6 +14,8 @@ pub data Offset { x: Int, y: Int }
 pub fn Rect.moved(self, dx: Int, dy: Int) -> Rect { Rect { ..self, x: @x + dx, y: @y + dy } }
 
 pub fn moved(layers: [Layer], slide: Offset) -> List<Layer> {
+  claim rules.is_slid(layers, slide, result)
+
   layers.map(layer => layer.map(base => base.moved(slide.x, slide.y)))
 }
 

@@ -1,6 +1,6 @@
 // The spec's rules, as claims use them. None of this runs, and it calls none of the code that it
 // judges.
-import ./geometry { Layer, Rect }
+import ./geometry { Layer, Offset, Rect }
 import ./job { Carton, Job, Pallet, Way }
 
 pub spec fn is_allowed(job: Job, way: Way) -> Bool {
@@ -227,6 +227,61 @@ pub spec fn is_better(job: Job, a: [Layer], b: [Layer]) -> Bool {
   } else {
     bridging_cartons(a) > bridging_cartons(b)
   }
+}
+
+// These are the center of weight minus the middle of the deck, times twice the number of cartons.
+pub spec fn imbalance_x(job: Job, layers: [Layer]) -> Int {
+  layers.sum(layer => layer.sum(base => 2 * base.x + base.length - job.pallet.length))
+}
+
+pub spec fn imbalance_y(job: Job, layers: [Layer]) -> Int {
+  layers.sum(layer => layer.sum(base => 2 * base.y + base.width - job.pallet.width))
+}
+
+// Says that `rounded` is the nearest whole number to the quotient, with a half going toward zero.
+pub spec fn is_nearest(rounded: Int, dividend: Int, divisor: Int) -> Bool {
+  excess = 2 * (rounded * divisor - dividend)
+  if dividend >= 0 { -divisor <= excess < divisor } else { -divisor < excess <= divisor }
+}
+
+pub spec fn is_off_center_by(job: Job, layers: [Layer], x: Int, y: Int) -> Bool {
+  is_nearest(x, imbalance_x(job, layers), 2 * total_cartons(layers))
+    and is_nearest(y, imbalance_y(job, layers), 2 * total_cartons(layers))
+}
+
+// Says that `after` has the cartons of `found`, in the same layers and order, each moved by
+// `slide`.
+pub spec fn is_slid(found: [Layer], slide: Offset, after: [Layer]) -> Bool {
+  after.size == found.size
+    and every level in 0..found.size { is_layer_slid(found[level], slide, after[level]) }
+}
+
+pub spec fn is_layer_slid(found: [Rect], slide: Offset, after: [Rect]) -> Bool {
+  after.size == found.size and every at in 0..found.size {
+    after[at].x == found[at].x + slide.x
+      and after[at].y == found[at].y + slide.y
+      and after[at].length == found[at].length
+      and after[at].width == found[at].width
+  }
+}
+
+// Says that a stack would keep to the overhang, and have its support on the deck, if it were moved.
+pub spec fn allows_slide(job: Job, layers: [Layer], ways: [Way], x: Int, y: Int) -> Bool {
+  layers.size > 0
+    and ways.size > 0
+    and (every base in layers[0] {
+      is_required_share(
+        retyped(job, ways[0]),
+        part_on_deck(base.x + x, base.length, job.pallet.length)
+          * part_on_deck(base.y + y, base.width, job.pallet.width),
+      )
+    })
+    and every layer in layers {
+      every base in layer {
+        is_line_within_overhang(job, base.x + x, base.length, job.pallet.length)
+          and is_line_within_overhang(job, base.y + y, base.width, job.pallet.width)
+      }
+    }
 }
 
 // Says that `b` is `a`, but for the order of the deck's sides and of the carton's length and width.

@@ -57,6 +57,19 @@ pub fn summarize(answer: Answer) -> Summary {
     result.upright_count is none and result.layer_ways is none
   }
 
+  claim if answer.moved is some(slide) {
+    result.moved_x?.units == slide.x
+      and result.moved_y?.units == slide.y
+      and result.off_center_x is some(x)
+      and result.off_center_y is some(y)
+      and rules.is_off_center_by(load.job, load.layers, x.units, y.units)
+  } else {
+    result.moved_x is none
+      and result.moved_y is none
+      and result.off_center_x is none
+      and result.off_center_y is none
+  }
+
   job = answer.load.job
   count = answer.load.count()
   off_center = answer.moved.map(_ => centering.off_center(job, answer.load.layers))
