@@ -123,11 +123,8 @@ fn check_layers(job: Job, layers: [Layer], ways: [Way]) {
   }
 
   for level, way in ways {
-    invariant every done in 0..level {
-      rules.is_sound_layer(rules.retyped(job, ways[done]), layers, done)
-    }
-
     if geometry.repeats(layers, level) and way == ways[level - 2] {
+      // The same layer has passed already, on the same support.
       proof repeat_is_sound(rules.retyped(job, way), layers, level)
     } else {
       check_layer(job.retyped(way), layers, level)

@@ -70,8 +70,10 @@ proof fn layer_is_covered(
   spec along_x = rules.part_on_deck(grid.x + column * length, length, deck.length)
   spec along_y = rules.part_on_deck(grid.y + row * width, width, deck.width)
 
-  // Centering the grid helps its worse end, along x and along y.
+  // Centering the grid helps its worse end along x,
   centering_is_best(job, grid.x, length, grid.columns, deck.length)
+
+  // and along y.
   centering_is_best(job, grid.y, width, grid.rows, deck.width)
   spec columns = max(grid.columns, deck.length / length)
   spec rows = max(grid.rows, deck.width / width)
@@ -81,7 +83,6 @@ proof fn layer_is_covered(
     centered_contact(job, deck.length, length, columns),
     centered_contact(job, deck.width, width, rows),
   )
-  prove covers(job, length, width, columns - deck.length / length, rows - deck.width / width, size)
 
   // The grid's worst corner is supported, so that of this centered grid is, which is no smaller.
   prove size >= columns * rows

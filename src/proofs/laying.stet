@@ -50,6 +50,7 @@ proof fn grids_of_each_way_turn(a: Job, b: Job, count: Int) {
   }
 
   if rules.is_allowed(a, :end) {
+    // The same goes for cartons on their end.
     grids_turn(rules.retyped(a, :end), rules.retyped(b, :end), count)
   }
 }
