@@ -2,7 +2,7 @@
 import server/scenarios { CommandResult, run_command, start_command }
 import ./drawing { Frame }
 import ./geometry { Layer, Offset, Rect }
-import ./job { Job, Thousandths, Way }
+import ./job { Carton, Job, Pallet, Thousandths, Way }
 import ./model { decimal }
 import ./samples { RealJob, SmallJob, SmallLimits }
 import ./summary { Summary }
@@ -297,6 +297,22 @@ test "so do those of a job that allows other ways up" (small: SmallJob, limits: 
     with scenarios {
   set_time_limit(120s)
   check_output(small.with_ways(limits))
+}
+
+test "so do those of a job with 22 cartons along a side, on their end" with scenarios {
+  check_output(Job {
+    carton: Carton {
+      length: 2,
+      width: 3,
+      height: 1,
+      weight: 1,
+      crush_limit: 0,
+      end_crush_limit: 0,
+    },
+    pallet: Pallet { length: 22, width: 22, height_limit: 5, weight_limit: 10_000 },
+    overhang: 0,
+    min_support: 0,
+  })
 }
 
 test "so do those of a real pallet with every way allowed" (real: RealJob) with scenarios {

@@ -276,14 +276,14 @@ fn grid_fits(job: Job, length: Int, width: Int, columns: Int, rows: Int) -> Bool
   false
 }
 
-// Returns the count of the best valid plain grid, for a job with under 20 cartons along a side.
+// Returns the count of the best valid plain grid, by trying each one that's within the overhang.
 pub fn best_grid_count(job: Job) -> Int {
   carton = job.carton
   pallet = job.pallet
   var per_layer = 0
   for (length, width) in [(carton.length, carton.width), (carton.width, carton.length)] {
-    for columns in reverse 1..20 {
-      for rows in reverse 1..20 {
+    for columns in reverse 1..=(pallet.length + 2 * job.overhang) / length {
+      for rows in reverse 1..=(pallet.width + 2 * job.overhang) / width {
         if columns * rows > per_layer and grid_fits(job, length, width, columns, rows) {
           per_layer = columns * rows
         }
