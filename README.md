@@ -77,29 +77,37 @@ src/rules.stet states the rules. The proofs cover any job, but only calls that r
 - The load is within the height and weight limits.
 - It holds no fewer cartons than any valid plain grid in any allowed way up, facing either way and placed anywhere in steps of 0.001. A grid counts if all of its places, filled or not, keep the overhang and support rules.
 
-The first four are checked on every call. What's proved is that the check lets no unsafe stack through, and that neither the search nor the slide can return a stack without it.
+The first four are checked on every call. What's proved is that the check lets no unsafe stack through, and that neither the search nor the slide can return a stack without it. The check is also proved to accept the best plain grid, and any other safe stack unless rounding up takes the weight on a carton over its crush limit.
 
-**These are proved too:**
-- Allowing one more way up never gives fewer cartons, if both jobs are searched.
-- The load never holds fewer than the job does with neither option, which is its `upright_count`, and no carton is laid down unless it holds more.
-- Swapping the pallet's sides, the carton's length and width, or both, changes neither the count, the number of layers nor the most overhang of the load that the search finds. The upright count is the highest that the search finds in any of those orders. A load from another order is turned to suit the job and checked again, and that it passes is only tested.
-- No search is made for a support above 0 and at most 1, or for a job with a valid plain grid of over a million cartons in any allowed way. That other jobs aren't refused is only tested.
-- When it exits with 1 or 2, it has printed no load, and has reported an error. The error's words are only tested.
-- The best plain grid always passes the check, and laying it out always ends and never panics.
-- The check accepts every safe stack, unless rounding its shares up takes a load over the crush limit.
-- The list that the table and the JSON are made from has each checked carton once, with its layer, position and size, and its support rounded down. Its load is the one that was checked, to the nearest 0.001, so the exact load is less than 0.0005 above it.
-- The count, height, weight, most overhang, least support and greatest load are worked out rightly. Putting them and the list into text is only tested.
-- When the search of one way weighs a stack against its best so far, it keeps the better one by the order in NOTES.md, if that passes the check. Which stacks it tries is only tested, and so is keeping the safe part of one that's too tall.
-- Centering gives the same cartons in the same layers and ways up, each moved by the same amount, and never leaves the load further off center along either axis. The load is checked again in its new place, and that it passes is only tested.
-- The whole slide is made if the overhang and support limits allow it. If not, then along each axis where it stops short, 0.001 more would break one of them.
-- The off-center figures are true of the listed positions, and "moved" is the slide that was made. Putting them into text, and centering just when `--center` is given, are only tested.
-- Once it has a load to print, it exits with 0 if all of the text was written, and with 3 if the write failed.
+**Proved about the search:**
+- Allowing one more way up never gives fewer cartons, unless the job is then refused.
+- "Upright only" is what the job holds without `--side-crush` and `--end-crush`. The load never holds fewer, and no carton is laid down unless the load then holds more.
+- Swapping the pallet's sides, the carton's length and width, or both, doesn't change the count, the number of layers, or the most overhang before centering.
+- When it compares two stacks that pass the check and are all the same way up, it keeps the better one by the order in NOTES.md.
+
+**Proved about centering:**
+- It gives the same cartons in the same layers and ways up, each moved by the same amount.
+- It never leaves the load further off center along either axis.
+- The whole slide is made if the overhang and support limits allow it. If not, 0.001 more along an axis where it stops short would break one of them. That no other slide would end nearer the middle isn't proved.
+
+**Proved about the figures,** before they're put into text:
+- Each checked carton is listed once, with its layer, position and size. Its support is rounded down, and the weight on it is never understated by as much as 0.0005.
+- The count, height, weight, most overhang, least support, greatest load and off-center figures are true of the listed cartons, and "moved" is the slide that was made.
+
+**Proved about refusals and exit codes:**
+- No search is made for a `--support` above 0 and at most 1, or for a job with a valid plain grid of over a million cartons in any allowed way.
+- When it exits with 1 or 2, it has printed no load, and has reported an error.
+- Once it has a load to print, it exits with 0 if all of the text was written, and with 3 if the write failed, unless its reader went away.
+
+**It's neither proved nor always true** that the load is the best that exists, or that a looser limit holds as many cartons. REVIEWS.md has a job that loses 39 of its 658 when more overhang is allowed.
 
 **These are only tested,** mostly against a plain model that uses exact fractions. The generated jobs have tiny sizes, the sizes of real pallets, and very large numbers.
-- Choosing among the ways: that the load holds what each laid way's retyped job does. So are which mixed stacks are tried, and that the most upright wins a tie.
-- Reading the options, searching for the job that they describe and printing that load, or saying why no carton fits.
+- Which stacks are tried, and keeping the safe part of one that's too tall.
+- That allowing a way up holds at least what you'd get by typing the carton in that way up, with that way's crush limit, and that the load with the most upright cartons wins a tie.
+- Reading the options, searching for the job that they describe, centering just when `--center` is given, and printing that load.
+- That no job is refused without cause, and the words of each error, including why no carton fits.
 - The text of the report and the JSON. Every figure is worked out again from the printed positions, and the drawings are read back and compared with the cartons.
-- That a printed load is above the exact one by no more than NOTES.md allows, and that the count given for the best plain grid isn't too high.
+- That the weight printed for a carton to carry is above the exact one by no more than NOTES.md allows, and that the count given for the best plain grid isn't too high.
 - How dense the layers are. On small decks they match a search of every guillotine cut, and on six hard pinwheel decks they hold the most that's possible.
-- That ordinary jobs take under two seconds, or five with every way allowed, and that tall, narrow and thin-carton jobs take seconds. Nothing about time is proved.
-- That the check, the search and the printing finish without a panic, up to a million cartons. Overflow is checked at run time, so it would stop the program and not give a wrong answer. Only the plain grid's count is capped, so a job whose upper layers are far wider than the deck can still run out of memory.
+- That ordinary jobs take under two seconds, or five with every way allowed, and that a sample of tall, narrow and thin-carton jobs take seconds. Nothing about time is proved.
+- That the check, the search and the printing finish without a panic, up to a million cartons. A load is checked again after it's centered, or turned to suit the order of your sides. Failing that check, like an overflow, would stop the program and not give a wrong answer. Only the plain grid's count is capped, so a job whose upper layers are far wider than the deck can still run out of memory.
