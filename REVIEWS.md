@@ -30,3 +30,36 @@ README.md or NOTES.md names each of these, so they aren't counted as bugs.
 - **Centering can stop far short, and still exits with 0.** `--carton 599x694x366 --weight 16 --crush 47 --pallet 1200x1000 --max-height 1800 --max-weight 1000 --overhang 100 --center` gives `Off center     x 75.682, y -99.273 (moved x -6, y 1)`. This is the open question in NOTES.md.
 - **A job that isn't refused can take gigabytes.** `--carton 1000x1x1 --weight 0.001 --crush 1000 --pallet 1x1 --max-height 100000 --max-weight 10000000 --overhang 2000 --support 0` reached 7 GB in 3 seconds, and was stopped. No real pallet is like that.
 - **Very thin cartons can take minutes.** `--carton 600x0.11x20 --weight 0.002 --crush 0.051 --pallet 1200x1000 --max-height 1800 --max-weight 10000` was stopped after 130 seconds. A smaller job with cartons 0.5 thick took 4.
+
+## 2027-01-07, at ddb0a02
+
+### What was tried
+This review looked where the one above didn't.
+- Loads built from a known answer. About 12,800 jobs at real sizes, thin cartons among them, held no fewer than three blocks in columns or a search of every guillotine cut. About 6,900 more were compared with simple loads that overhang or change their way up.
+- About 65,000 jobs on two real decks, one a little larger than the other, which found the bug below.
+- About 2,000 jobs with their own answer's figures fed back as limits, and in another unit. Another unit changed the count by a carton at most.
+- About 2,600 jobs with the support, crush, height or weight limit loosened step by step. None lost more than two cartons.
+- About 5,000 jobs for the order of ties: needless overhang, and fewer upright cartons than two stacked grids have. None broke it.
+- About 3,800 jobs with overhang and a support of 55 to 75, half of them centered, for a carton that would tip along x or y with all that rests on it. None was found.
+- About 3,400 drawings, whose boxes and layer numbers were compared with the table.
+- About 190 jobs of small, flat and long cartons, for time. The slowest took 22 seconds, for 260,052 cartons in every way up.
+
+### Bugs
+**1. A larger deck can hold a sixth fewer cartons.** It needs no overhang, so it isn't the case above. The load is still safe, and no smaller than the plain grid, but someone who compares two pallets is told that the smaller one holds more.
+
+    tmp/main --carton 444x286x337 --weight 12 --crush 1000 --side-crush 48 \
+      --pallet 1165x1165 --max-height 1800 --max-weight 1000
+
+- Right answer: at least 48. With `--pallet 1140x1140` the program finds 48, one upright layer under five on their side, and those same positions keep every rule on the larger deck. README.md and NOTES.md say that a looser limit may find "a carton fewer".
+- What it did: `40 cartons in 5 layers`, which is a whole layer fewer.
+
+It happens with upright cartons too. In each of these, the larger load was checked on the larger deck, in exact fractions:
+- `--carton 308x156x196 --weight 2 --crush 1000 --max-height 1800 --max-weight 1000 --overhang 50 --support 80` holds 268 on `1140x1140`, and 252 on `1165x1165`.
+- `--carton 300x250x210 --weight 17 --crush 64.6 --max-height 1500 --max-weight 1500` holds 76 on `1200x1000`, and 73 on `1219x1016`.
+
+Of the 65,000 jobs, 109 lost more than one carton, and 74 of those allowed laying down.
+
+### Known gaps, for the owner to decide
+The load needn't be the best that exists, and the drawings are the builder's choice, so these aren't counted as bugs.
+- **Simple loads with two ways up are missed,** in about 1 job in 100 that allows laying down. `--carton 398x206x252 --weight 17 --crush 1000 --side-crush 136 --pallet 1219x1016 --max-height 2200 --max-weight 2500` gives 120. Three upright layers of 14 under seven layers of 12 on their side hold 126, and each of those layers is at most two blocks.
+- **A gap past the deck's edge can be drawn like a carton,** since only bare deck is dotted. With `--carton 447x73x216 --weight 1 --crush 10.7 --pallet 1165x1165 --max-height 1650 --max-weight 1500 --overhang 200 --support 0`, layer 3 has 67 cartons and 68 blank boxes. The table is right. No other job's drawings showed this.
