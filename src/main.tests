@@ -952,6 +952,83 @@ test "the off-center line is there if the load moved, stayed or stopped short" w
   })
 }
 
+// The figures are the plain grid's count, the slide and what's left off center. Each load is one
+// layer, and a row has the position, size and support of a carton.
+test "the slide stops where a carton's center reaches the edge of the deck" with scenarios {
+  (job, figures, rows): (Str, Str, List<Str>) = each(
+    (
+      "--carton 600x400x1000 --pallet 1200x1000 --max-weight 90 --overhang 300 --support 30",
+      "9 0 0 22.222 0",
+      [
+        "-200 -100 400 600 41.666",
+        "-200 500 400 600 41.666",
+        "200 -200 600 400 50",
+        "200 200 600 400 100",
+        "200 600 400 600 66.666",
+        "600 600 400 600 66.666",
+        "800 -200 600 400 33.333",
+        "800 200 600 400 66.666",
+        "1000 600 400 600 33.333",
+      ],
+    ),
+    (
+      "--carton 700x600x1000 --pallet 800x600 --max-weight 30 --overhang 400 --support 30",
+      "2 -50 0 33.333 0",
+      ["-300 -50 600 700 42.857", "300 -300 700 600 35.714", "300 300 700 600 35.714"],
+    ),
+    (
+      "--carton 350x350x1000 --pallet 600x400 --max-weight 30 --overhang 300 --support 20",
+      "3 58.333 25 0 -33.333",
+      ["8.333 -125 350 350 64.285", "8.333 225 350 350 50", "358.333 -125 350 350 44.387"],
+    ),
+    (
+      "--carton 650x550x1000 --pallet 800x600 --max-weight 30 --overhang 400 --support 20",
+      "3 75 25 -33.333 -66.667",
+      ["-175 -225 650 550 43.181", "-175 325 650 550 36.538", "475 -225 650 550 29.545"],
+    ),
+    (
+      "--carton 700x550x1000 --pallet 600x400 --max-weight 30 --overhang 400 --support 0",
+      "3 0 0 66.667 0",
+      ["-325 -150 550 700 23.376", "225 -350 700 550 19.48", "225 200 700 550 19.48"],
+    ),
+    (
+      "--carton 900x450x1000 --pallet 1200x800 --max-weight 40 --overhang 300 --support 20",
+      "4 -56.25 0 0 0",
+      [
+        "-131.25 -50 450 900 62.962",
+        "318.75 -275 900 450 38.078",
+        "318.75 175 900 450 97.916",
+        "318.75 625 900 450 38.078",
+      ],
+    ),
+    (
+      "--carton 700x600.001x1000 --pallet 800x600 --max-weight 30 --overhang 400 --support 30",
+      "2 -49.999 0 33.334 0",
+      [
+        "-300 -50 600.001 700 42.857",
+        "300.001 -300.001 700 600.001 35.714",
+        "300.001 300 700 600.001 35.714",
+      ],
+    ),
+  )
+  with_tool(() => {
+    ran = run_command("{job} --weight 10 --crush 100 --max-height 1800 --center --json")
+    printed = json.decode<Summary>(ran.stdout) catch e { panic("{e}") }
+    slide = [
+      printed.moved_x,
+      printed.moved_y,
+      printed.off_center_x,
+      printed.off_center_y,
+    ].filter_map(amount => amount.map(given => decimal(given.units)))
+    expect ran.exit_code == 0 and "{printed.plain_grid_count} {slide.join(" ")}" == figures
+    expect printed.layer_counts == [rows.size]
+    for at, carton in printed.cartons {
+      amounts = [carton.x, carton.y, carton.size_x, carton.size_y, carton.support_percent]
+      expect amounts.map(amount => decimal(amount.units)).join(" ") == rows[at]
+    }
+  })
+}
+
 test "the help explains --center" with scenarios {
   with_tool(() => {
     help = run_command("--help").stdout.words().list().join(" ")
