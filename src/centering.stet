@@ -23,6 +23,10 @@ pub fn centered(answer: Answer) -> Answer {
   claim rules.imbalance_y(found.job, result.load.layers).abs()
     <= rules.imbalance_y(found.job, found.layers).abs()
 
+  // No carton of the bottom layer is pushed off the deck.
+  claim found.layers.size > 0
+    and rules.tips_no_carton(found.job, found.layers[0], result.load.layers[0])
+
   load = answer.load
   slide = best_slide(load)
   moved = inspection.inspect(load.job, geometry.moved(load.layers, slide), copy load.ways) catch _ {

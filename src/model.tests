@@ -188,24 +188,40 @@ fn Fraction.is_no_larger_than(self, other: Fraction) -> Bool {
   own.mul(own).compare(others.mul(others)) <= 0
 }
 
+// Returns twice how far the center of `base` is past each edge of the deck, or 0 where it isn't.
+fn center_past_edges(job: Job, base: Rect) -> List<Int> {
+  (x, y) = (2 * base.x + base.length, 2 * base.y + base.width)
+  [-x, -y, x - 2 * job.pallet.length, y - 2 * job.pallet.width].map(past => max(past, 0))
+}
+
+fn is_safe_slide(job: Job, found: [Layer], ways: [Way], x: Int, y: Int) -> Bool {
+  after = slid(found, x, y)
+  for at, base in found[0] {
+    (was, now) = (center_past_edges(job, base), center_past_edges(job, after[0][at]))
+    if [0, 1, 2, 3].any(edge => now[edge] > was[edge]) { return false }
+  }
+
+  is_valid_with_ways(job, after, ways)
+}
+
 // Checks that `after` is `found` with `moved` added, and that it's safe and was centered rightly.
 pub fn check_slide(job: Job, found: [Layer], ways: [Way], moved: Offset, after: [Layer]) {
   expect after == slid(found, moved.x, moved.y)
-  expect is_valid_with_ways(job, after, ways)
+  expect is_safe_slide(job, found, ways, moved.x, moved.y)
 
   (old_x, old_y) = exact_off_center(job, found)
   (new_x, new_y) = exact_off_center(job, after)
   expect new_x.is_no_larger_than(old_x) and new_y.is_no_larger_than(old_y)
 
   off = off_center(job, found)
-  if is_valid_with_ways(job, slid(found, -off.x, -off.y), ways) {
+  if is_safe_slide(job, found, ways, -off.x, -off.y) {
     expect moved == Offset { x: -off.x, y: -off.y }
   }
 
   // Along an axis where it stopped short, it can't go any further.
   (short_x, short_y) = (-off.x - moved.x, -off.y - moved.y)
-  expect short_x == 0 or not is_valid_with_ways(job, slid(after, short_x.sign(), 0), ways)
-  expect short_y == 0 or not is_valid_with_ways(job, slid(after, 0, short_y.sign()), ways)
+  expect short_x == 0 or not is_safe_slide(job, found, ways, moved.x + short_x.sign(), moved.y)
+  expect short_y == 0 or not is_safe_slide(job, found, ways, moved.x, moved.y + short_y.sign())
 }
 
 // Writes a number of thousandths with no more decimal places than it needs.

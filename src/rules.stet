@@ -265,6 +265,21 @@ pub spec fn is_layer_slid(found: [Rect], slide: Offset, after: [Rect]) -> Bool {
   }
 }
 
+// Says that no carton's center is past an edge of the deck in `after`, unless it was at least as
+// far past that edge in `found`.
+pub spec fn tips_no_carton(job: Job, found: [Rect], after: [Rect]) -> Bool {
+  after.size == found.size and every at in 0..found.size {
+    (was, now) = (found[at], after[at])
+    is_no_further_off(2 * was.x + was.length, 2 * now.x + now.length, job.pallet.length)
+      and is_no_further_off(2 * was.y + was.width, 2 * now.y + now.width, job.pallet.width)
+  }
+}
+
+// The centers are doubled, since one may be halfway between two thousandths.
+spec fn is_no_further_off(was: Int, now: Int, deck_side: Int) -> Bool {
+  (now >= 0 or now >= was) and (now <= 2 * deck_side or now <= was)
+}
+
 // Says that a stack would keep to the overhang, and have its support on the deck, if it were moved.
 pub spec fn allows_slide(job: Job, layers: [Layer], ways: [Way], x: Int, y: Int) -> Bool {
   layers.size > 0
