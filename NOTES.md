@@ -1,7 +1,7 @@
 # Notes
 
 ## Open questions about the spec
-- What should `--center` do when the whole slide would push a carton past the overhang limit, or leave one in the bottom layer short of support? Its ticket doesn't say. Rules 2 and 3 win, so the load stops short as described below, exits with 0, and "Off center" shows what's left.
+None.
 
 ## Rules that must always hold
 1. No two cartons overlap.
@@ -20,6 +20,7 @@
 14. With `--center` I get the same cartons in the same layers, each moved by the same amount.
 15. With `--center` the load never ends up further off center, along either axis, than it was.
 16. The off-center figures are true of the printed positions.
+17. Centering never takes a bottom-layer carton's center past the deck's edge, or further past it.
 
 ## Other rules that a user would notice
 - Cartons only turn by a quarter on the face that they rest on.
@@ -30,12 +31,12 @@
 - The top layer may be incomplete, in a plain grid too.
 - The pallet's own height and weight count against the limits only when they're given.
 - A grid with its corners left out isn't a plain grid.
-- Tipping isn't checked.
+- Tipping isn't checked, apart from rule 17. A center that's exactly on the edge isn't past it.
 - A value that's exactly at its limit is allowed, except that rounding may err on the safe side at exactly the crush limit. Loads are rounded up by less than a ten-billionth of a carton's weight at each contact, which can cost an interlocked stack a carton or two. Columns are always exact.
 - Very thin cartons that cross may be slow, and a looser limit may now and then find a carton fewer.
 - Among loads with as many cartons, the one with the most upright wins, then the fewest layers, then the least overhang, then the fullest lower layers, and then the most cartons that bridge two or more below. A load that the search didn't try may be better.
 - With `--center`, that choice is made before the slide, which may then use more of the allowed overhang and leave less support.
-- If the whole slide would break rule 2 or 3, the load slides straight toward the middle until a limit stops it. It then goes on along x and along y, until 0.001 more along either would break a rule or take it past the rounded slide.
+- If the whole slide would break rule 2, 3 or 17, the load slides straight toward the middle until a limit stops it. It then goes on along x and along y, until 0.001 more along either would break a rule or take it past the rounded slide.
 - A lower layer may have gaps too, where a pattern's carton would lack support.
 - The load that's printed is rounded to the nearest 0.001, and the support is rounded down.
 - No count in the report has a separator.

@@ -2,7 +2,7 @@
 
 Finds how many identical cartons safely fit on a pallet, and where each one goes. It searches guillotine and pinwheel layers, stacks them in columns, mirrored or mixed, and checks every carton's overhang, support and crush load. The answer is the best load that it found, which isn't always the best that exists, so a looser limit may now and then find a carton fewer. The count, the number of layers and the most overhang are the same whichever side of the pallet, or of the carton's base, you give first, except that `--center` may change the overhang.
 
-**Tipping isn't checked.** With overhang or a low `--support`, a load may keep every rule and still topple.
+**Tipping isn't checked,** except that centering pushes no carton's center off the deck. With overhang or a low `--support`, a load may keep every rule and still topple.
 
 Build it with `stet build`, and run it:
 
@@ -38,7 +38,7 @@ x runs along the first side given in `--pallet` and y along the second, from one
 | `--deck-height`, `--pallet-weight` | What the empty pallet takes from those limits | 0 |
 | `--overhang` | How far a carton may stick out past each edge | 0 |
 | `--support` | The percentage of each base that has to be supported. One above 0 and at most 1 is refused, as it looks like a fraction | 75 |
-| `--center` | Slide the load to center its weight on the deck, as far as `--overhang` and `--support` allow | |
+| `--center` | Slide the load to center its weight on the deck, as far as `--overhang` and `--support` allow, and without pushing a carton's center off the deck | |
 | `--json` | Print the counts, totals and positions as JSON | |
 
 Use one unit for all lengths and one for all weights, such as mm and kg, or inches and pounds. A number may have three decimal places. Lengths go up to 100,000 and weights up to 10,000,000. A job is refused if its best plain grid holds more than 1000000 cartons in any allowed way up, within all of its limits.
@@ -63,7 +63,7 @@ With `--center`, the search chooses the same load, which then slides along x and
 
 "Off center" is the center of weight minus the middle of the deck, after the slide, and "moved" is what was added to every carton's x and y. Both are rounded to the nearest 0.001, with an exact half going toward zero. The JSON gains `moved_x`, `moved_y`, `off_center_x` and `off_center_y`. The positions, the drawings and the other figures are those after the slide.
 
-**Your limits come first.** The slide may use all of the `--overhang` that you allow, and take the bottom layer down to `--support`. If the whole slide would break either limit, the load stops short, and "Off center" shows what's left. So a load that reaches both ends of the deck, with no overhang allowed, doesn't move that way at all.
+**Your limits come first.** The slide may use all of the `--overhang` that you allow, and take the bottom layer down to `--support`. It never takes the center of a carton in the bottom layer past an edge of the deck, or further past that edge than it was, though exactly on the edge is allowed. If the whole slide would break any of these three limits, the load stops short, the exit code is still 0, and "Off center" shows what's left. So a load that reaches both ends of the deck, with no overhang allowed, doesn't move that way at all.
 
 Centering adds up to about a second for a million cartons.
 
@@ -88,7 +88,8 @@ The first four are checked on every call. What's proved is that the check lets n
 **Proved about centering:**
 - It gives the same cartons in the same layers and ways up, each moved by the same amount.
 - It never leaves the load further off center along either axis.
-- The whole slide is made if the overhang and support limits allow it. If not, 0.001 more along an axis where it stops short would break one of them. That no other slide would end nearer the middle isn't proved.
+- It never takes a bottom-layer carton's center past an edge of the deck, or further past it.
+- The whole slide is made if that rule and the overhang and support limits allow it. If not, 0.001 more along an axis where it stops short would break one of them. That no other slide would end nearer the middle isn't proved.
 
 **Proved about the figures,** before they're put into text:
 - Each checked carton is listed once, with its layer, position and size. Its support is rounded down, and the weight on it is never understated by as much as 0.0005.

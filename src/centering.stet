@@ -56,9 +56,10 @@ spec fn is_best_slide(load: Load, slide: Offset) -> Bool {
   }
 }
 
-// The limits on overhang and support come first, so the load may stop short of the middle.
+// Overhang, support and keeping cartons on the deck come first, so the load may stop short.
 fn best_slide(load: Load) -> Offset {
   claim is_best_slide(load, result)
+  claim result == Offset { x: 0, y: 0 } or allows(load, result.x, result.y)
 
   off = off_center(load.job, load.layers)
   goal = Offset { x: -off.x, y: -off.y }
@@ -67,6 +68,7 @@ fn best_slide(load: Load) -> Offset {
   // A move along one axis can give a corner carton the support for more along the other.
   loop {
     invariant is_between(slide.x, 0, goal.x) and is_between(slide.y, 0, goal.y)
+    invariant slide == Offset { x: 0, y: 0 } or allows(load, slide.x, slide.y)
 
     straight = advance(load, slide, goal)
     along_x = advance(load, straight, Offset { ..straight, x: goal.x })
@@ -80,6 +82,7 @@ fn best_slide(load: Load) -> Offset {
 // between them, so the last one can be found by halving.
 fn advance(load: Load, start: Offset, goal: Offset) -> Offset {
   claim is_between(result.x, start.x, goal.x) and is_between(result.y, start.y, goal.y)
+  claim result == start or allows(load, result.x, result.y)
   claim if allows(load, goal.x, goal.y) { result == goal }
   claim if start.y == goal.y and result != goal {
     not allows(load, result.x + (goal.x - start.x).sign(), result.y)
@@ -94,6 +97,7 @@ fn advance(load: Load, start: Offset, goal: Offset) -> Offset {
   while (blocked.x - safe.x).abs() > 1 or (blocked.y - safe.y).abs() > 1 {
     invariant is_between(blocked.x, start.x, goal.x) and is_between(safe.x, start.x, blocked.x)
     invariant is_between(blocked.y, start.y, goal.y) and is_between(safe.y, start.y, blocked.y)
+    invariant safe == start or allows(load, safe.x, safe.y)
     invariant not allows(load, blocked.x, blocked.y)
     invariant if start != goal and (start.x == goal.x or start.y == goal.y) { safe != blocked }
 
@@ -114,9 +118,21 @@ fn can_slide(load: Load, slide: Offset) -> Bool {
     bottom_job.is_enough_support(area)
   })
 
-  is_supported and load.layers.all(layer => {
+  stays_on_deck = load.layers[0].all(base => {
+    keeps_center(base.x, base.length, job.pallet.length, slide.x)
+      and keeps_center(base.y, base.width, job.pallet.width, slide.y)
+  })
+
+  is_supported and stays_on_deck and load.layers.all(layer => {
     layer.all(base => geometry.overhang(job, base.moved(slide.x, slide.y)) <= job.overhang)
   })
+}
+
+// Returns whether a move along one axis leaves a carton's center short of the edge that it moves
+// toward, or just on it.
+fn keeps_center(start: Int, side: Int, deck_side: Int, distance: Int) -> Bool {
+  doubled_center = 2 * (start + distance) + side
+  (distance >= 0 or doubled_center >= 0) and (distance <= 0 or doubled_center <= 2 * deck_side)
 }
 
 // Returns the center of weight minus the middle of the deck. There has to be a carton.

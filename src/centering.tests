@@ -57,11 +57,23 @@ test "an axis that's stopped by the overhang or the support doesn't hold back th
     (10, 75_000, 10),
     (200, 75_000, 25),
     (200, 100_000, 0),
-    (200, 0, 99),  // A carton still has to touch the deck.
+    (200, 0, 50),  // A carton's center still has to be on the deck.
   )
   expect slide_of(squares_job(overhang, support), [
     [square(0, 0), square(0, 200), square(900, 100)],
   ]) == Offset { x, y: 350 }
+}
+
+// The whole slide would be toward the carton whose center is 10 past an edge, or else away from it.
+test "a center that's past an edge already may only move toward the deck" {
+  (others, x) = each((0, 0), (700, -337))
+  layer: Layer = [square(others, 350), square(others, 550), square(960, 450)]
+  expect slide_of(squares_job(200, 0), [layer]) == Offset { x, y: 0 }
+}
+
+test "an upper carton's center may go past the edge" {
+  layers: List<Layer> = [[square(0, 450), square(900, 450)], [square(0, 450), square(940, 450)]]
+  expect slide_of(squares_job(200, 0), layers + [[square(0, 450)]]) == Offset { x: 50, y: 0 }
 }
 
 test "an upper layer's overhang stops the slide too" {

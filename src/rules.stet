@@ -280,7 +280,8 @@ spec fn is_no_further_off(was: Int, now: Int, deck_side: Int) -> Bool {
   (now >= 0 or now >= was) and (now <= 2 * deck_side or now <= was)
 }
 
-// Says that a stack would keep to the overhang, and have its support on the deck, if it were moved.
+// Says that a stack would keep to the overhang, and have its support on the deck, if it were moved,
+// and that the move would take no center of the bottom layer further off the deck.
 pub spec fn allows_slide(job: Job, layers: [Layer], ways: [Way], x: Int, y: Int) -> Bool {
   layers.size > 0
     and ways.size > 0
@@ -290,6 +291,11 @@ pub spec fn allows_slide(job: Job, layers: [Layer], ways: [Way], x: Int, y: Int)
         part_on_deck(base.x + x, base.length, job.pallet.length)
           * part_on_deck(base.y + y, base.width, job.pallet.width),
       )
+    })
+    and (every base in layers[0] {
+      (center_x, center_y) = (2 * base.x + base.length, 2 * base.y + base.width)
+      is_no_further_off(center_x, center_x + 2 * x, job.pallet.length)
+        and is_no_further_off(center_y, center_y + 2 * y, job.pallet.width)
     })
     and every layer in layers {
       every base in layer {
