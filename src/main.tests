@@ -509,6 +509,13 @@ test "refuses a job whose best plain grid holds over a million cartons" with sce
   })
 }
 
+test "a job is refused by its plain grid's full count, though a load would stop at a million"
+    with scenarios {
+  job = "--carton 1000x1x1 --weight 0.001 --crush 1000 --pallet 1x10 --max-height 100000 "
+    + "--max-weight 10000000 --overhang 2000 --support 0"
+  with_tool(() => expect_refusal(run_command(job), ["holds 2200000", "1000000"]))
+}
+
 // With none of these limits, this job's column would have ten million cartons.
 test "a job isn't too large if any one of its limits keeps it small" with scenarios {
   job = "--carton 1x1x0.001 --weight 1 --crush 10000000 --pallet 1x1 --max-height 100000 "

@@ -2,8 +2,8 @@
 # Runs the built program, $PROGRAM, on very large loads and on the ends of each number's range.
 set -eu
 
-# Checks that the load has at least the given number of cartons, and that the last one is listed.
-# Each job takes seconds, so it's stopped after a minute of processor time.
+# Checks that the load has from the given number of cartons to a million, and that the last one is
+# listed. Each job takes seconds, so it's stopped after a minute of processor time.
 expect_at_least() {
   least=$1
   shift
@@ -13,8 +13,8 @@ expect_at_least() {
   ) || { echo "$*: failed, or took over a minute"; exit 1; }
   count=$(head -n 1 out | cut -d ' ' -f 1)
   last=$(tail -n 1 out | awk '{ print $1 }')
-  if [ "$last" != "$count" ] || [ "$count" -lt "$least" ]; then
-    echo "$*: expected at least $least cartons, but got $count and listed $last"
+  if [ "$last" != "$count" ] || [ "$count" -lt "$least" ] || [ "$count" -gt 1000000 ]; then
+    echo "$*: expected $least to 1000000 cartons, but got $count and listed $last"
     exit 1
   fi
 }
@@ -31,6 +31,13 @@ expect_at_least 1000000 --carton 1000x0.01x200 --crush 1000
 # Sheets whose upper layers hold more than the deck does, so the full height would crush them.
 expect_at_least 72000 --carton 300x300x0.05 --crush 36000 --pallet 500x300 --overhang 200 \
   --support 50
+
+# Upper layers that are far wider than the deck stop at a million, though the plain grid holds
+# 400,000. The first job would only go a little over, and the last would fill the memory.
+for max_weight in 1001 10000000; do
+  expect_at_least 1000000 --carton 1000x1x1 --weight 0.001 --crush 1000 --pallet 1x1 \
+    --max-height 100000 --max-weight $max_weight --overhang 2000 --support 0
+done
 
 # Close to the largest layer that's searched. Its best plain grid holds 891,684.
 expect_at_least 891685 --carton 9.7x7.1x20 --crush 50.5 --overhang 10
