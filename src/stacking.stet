@@ -4,10 +4,14 @@ import ./contacts
 import ./geometry { Layer }
 import ./grid
 import ./job { Job }
+import ./rules
 
 // Adds the layers that `next` gives for what's there so far, until a limit is reached. A stack is
 // no taller than a column may be, since more full layers than that would crush the bottom one.
 pub fn pile(job: Job, next: fn([Layer]) -> Layer) -> List<Layer> {
+  // A stack takes memory before it's inspected, so it has to keep to the limit too.
+  claim rules.total_cartons(result) <= 1_000_000
+
   var layers = List<Layer>(), left: Int = job.cartons_by_weight()
   while layers.size < grid.column_height(job) and left > 0 {
     layer = geometry.most_central(job, next(layers), left)
