@@ -21,11 +21,11 @@ None.
 15. With `--center` the load never ends up further off center, along either axis, than it was.
 16. The off-center figures are true of the printed positions.
 17. Centering never takes a bottom-layer carton's center past the deck's edge, or further past it.
+18. No load holds more than 1000000 cartons.
 
 ## Other rules that a user would notice
 - Cartons only turn by a quarter on the face that they rest on.
 - A plain grid is all one way up.
-- Only the plain grid's count is capped. With overhang and little support, upper layers can be far wider than the deck, so a job that isn't refused can still run out of memory.
 - A carton's own weight doesn't count against its crush limit.
 - The deck is solid and supports the bottom layer. The part of a base that overhangs it isn't supported.
 - The top layer may be incomplete, in a plain grid too.

@@ -41,7 +41,7 @@ x runs along the first side given in `--pallet` and y along the second, from one
 | `--center` | Slide the load to center its weight on the deck, as far as `--overhang` and `--support` allow, and without pushing a carton's center off the deck | |
 | `--json` | Print the counts, totals and positions as JSON | |
 
-Use one unit for all lengths and one for all weights, such as mm and kg, or inches and pounds. A number may have three decimal places. Lengths go up to 100,000 and weights up to 10,000,000. A job is refused if its best plain grid holds more than 1000000 cartons in any allowed way up, within all of its limits.
+Use one unit for all lengths and one for all weights, such as mm and kg, or inches and pounds. A number may have three decimal places. Lengths go up to 100,000 and weights up to 10,000,000. No load holds more than 1000000 cartons. A job is refused if its best plain grid holds more than that in any allowed way up, within all of its limits, and any other load stops at that count.
 
 It exits with 0 if it found a load, 1 if not even one carton fits, 2 for a wrong option or a job that's too large, 3 if the output couldn't be written, and 141 if its reader went away, as after `| head`.
 
@@ -74,7 +74,7 @@ src/rules.stet states the rules. The proofs cover any job, but only calls that r
 - Each layer's cartons are all one way up, which the job allows. No two of them overlap, and none sticks out by more than the overhang.
 - No layer is empty. Every carton rests on the deck or on the layer below, with at least the required share of the face that it rests on.
 - No carton's exact load is over the crush limit for its way, with weight passed down by contact area.
-- The load is within the height and weight limits.
+- The load is within the height and weight limits, and has at most 1000000 cartons.
 - It holds no fewer cartons than any valid plain grid in any allowed way up, facing either way and placed anywhere in steps of 0.001. A grid counts if all of its places, filled or not, keep the overhang and support rules.
 
 The first four are checked on every call. What's proved is that the check lets no unsafe stack through, and that neither the search nor the slide can return a stack without it. The check is also proved to accept the best plain grid, and any other safe stack unless rounding up takes the weight on a carton over its crush limit.
@@ -111,4 +111,4 @@ The first four are checked on every call. What's proved is that the check lets n
 - That the weight printed for a carton to carry is above the exact one by no more than NOTES.md allows, and that the count given for the best plain grid isn't too high.
 - How dense the layers are. On small decks they match a search of every guillotine cut, and on six hard pinwheel decks they hold the most that's possible.
 - That ordinary jobs take under two seconds, or five with every way allowed, and that a sample of tall, narrow and thin-carton jobs take seconds. Nothing about time is proved.
-- That the check, the search and the printing finish without a panic, up to a million cartons. A load is checked again after it's centered, or turned to suit the order of your sides. Failing that check, like an overflow, would stop the program and not give a wrong answer. Only the plain grid's count is capped, so a job whose upper layers are far wider than the deck can still run out of memory.
+- That the check, the search and the printing finish without a panic, up to a million cartons. A load is checked again after it's centered, or turned to suit the order of your sides. Failing that check, like an overflow, would stop the program and not give a wrong answer. Memory is only measured by hand.

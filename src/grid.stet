@@ -5,7 +5,7 @@ part proofs/grid, proofs/grid_validity
 import ./crush
 import ./geometry { Layer, Rect }
 import ./inspection
-import ./job { Job, Length }
+import ./job { Job, Length, max_cartons }
 import ./rules
 
 // `columns` are counted along x and `rows` along y, and the carton's sides are named likewise.
@@ -183,15 +183,15 @@ pub fn bottom_layers(job: Job) -> List<Layer> {
     .map(grid => grid.shrunk_to(job.cartons_by_weight()).centered(job))
 }
 
-// Returns the layers of the best valid plain grid.
+// Returns the layers of the best valid plain grid, with no more cartons than a load may have.
 pub fn best_stack(job: Job) -> List<Layer> {
-  claim rules.is_no_fewer_than_any_grid(job, rules.total_cartons(result))
+  claim rules.matches_grids(job, rules.total_cartons(result))
   claim inspection.is_acceptable_upright(job, result)
   claim never panics
   claim terminates
-  claim rules.total_cartons(result) == best_count(job)
+  claim rules.total_cartons(result) == min(best_count(job), max_cartons)
 
-  var layers = List<Layer>(), left = best_count(job)
+  var layers = List<Layer>(), left = min(best_count(job), max_cartons)
   spec wanted = left
   if left == 0 { return layers }
   whole = largest(job)

@@ -3,13 +3,14 @@
 import ./contacts { Index }
 import ./crush
 import ./geometry { Layer, Rect }
-import ./job { Job, Way }
+import ./job { Job, Way, max_cartons }
 import ./rules
 
 pub type Fault =
   | wrong_way
   | too_tall
   | too_heavy
+  | too_many
   | empty_layer
   | wrong_size
   | overlap
@@ -84,6 +85,7 @@ pub fn inspect(job: Job, take layers: List<Layer>, take ways: List<Way>) -> Load
   if not ways.all(way => job.allows(way)) { fail Fault.wrong_way }
   if job.height_of(ways) > job.headroom() { fail Fault.too_tall }
   if carton_count(layers) > job.cartons_by_weight() { fail Fault.too_heavy }
+  if carton_count(layers) > max_cartons { fail Fault.too_many }
   if layers.any(layer => layer.is_empty()) { fail Fault.empty_layer }
   check_layers(job, layers, ways)
 

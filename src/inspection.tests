@@ -67,6 +67,12 @@ test "the limits count the pallet's own height and weight" {
   expect inspect_upright(job, column) fails Fault.too_tall
 }
 
+test "a load has at most a million cartons" {
+  var job = roomy_job()
+  job.pallet.weight_limit = 100_000_000
+  expect inspect_upright(job, [List.filled(1_000_001, straight(0, 0))]) fails Fault.too_many
+}
+
 test "a carton may carry exactly its crush limit" {
   var job = roomy_job()
   column: List<Layer> = [[straight(0, 0)], [straight(0, 0)], [straight(0, 0)]]

@@ -6,6 +6,9 @@ import ./rules
 pub const max_length = 100_000_000
 pub const max_weight = 10_000_000_000
 
+// No load holds more than this, since every carton takes memory.
+pub const max_cartons = 1_000_000
+
 // A share of a carton's base is counted in thousandths of a percent.
 pub const whole_base = 100_000
 
@@ -144,6 +147,8 @@ pub fn Job.layers_by_height(self) -> Size { @headroom() / @carton.height }
 pub fn Job.cartons_by_weight(self) -> Size {
   max(@pallet.weight_limit - @pallet.weight, 0) / @carton.weight
 }
+
+pub fn Job.most_cartons(self) -> Size { min(@cartons_by_weight(), max_cartons) }
 
 // Returns whether a carton may stand with this much of its base on something. It has to touch
 // something even if no share is required.

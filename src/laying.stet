@@ -21,7 +21,7 @@ pub fn best_answer(job: Job) -> Answer {
     and result.upright_count
       == rules.total_cartons(search.best_load(rules.retyped(job, :upright)).layers)
 
-  claim rules.is_no_fewer_in_any_way(job, rules.total_cartons(result.load.layers))
+  claim rules.matches_grids_in_any_way(job, rules.total_cartons(result.load.layers))
 
   // Cartons are only laid down for a gain.
   claim rules.total_cartons(result.load.layers) >= result.upright_count
@@ -55,7 +55,7 @@ pub fn best_answer(job: Job) -> Answer {
   }
 
   prove beats_laid_grids(job, rules.total_cartons(best.layers))
-  prove rules.is_no_fewer_in_any_way(job, rules.total_cartons(best.layers))
+  prove rules.matches_grids_in_any_way(job, rules.total_cartons(best.layers))
 
   Answer { load: search.suited_to(job, best), upright_count }
 }
@@ -100,7 +100,7 @@ pub proof fn order_of_sides_is_ignored(a: Job, b: Job) {
 }
 
 fn may_gain(job: Job, upright_count: Int) -> Bool {
-  job.allows_laying() and upright_count < job.cartons_by_weight()
+  job.allows_laying() and upright_count < job.most_cartons()
 }
 
 // A search for loads whose lower and upper layers are these ways up, which may be the same way. Its
@@ -170,7 +170,7 @@ fn best_laid(job: Job, upright_count: Int) -> Finding {
 fn Trial.run(self, upright_count: Int) -> Finding {
   claim result.trial == self
   claim if @lower == @upper {
-    rules.is_no_fewer_than_any_grid(rules.retyped(@job, @lower), result.rank.count)
+    rules.matches_grids(rules.retyped(@job, @lower), result.rank.count)
   }
 
   load = if @lower == @upper {

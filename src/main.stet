@@ -5,14 +5,12 @@ import json
 import system
 import ./centering
 import ./grid
+import ./job { max_cartons }
 import ./laying
 import ./options { Options }
 import ./report
 import ./rules
 import ./summary
-
-// A larger job is refused before it's laid out, since every carton takes memory.
-const max_grid_count = 1_000_000
 
 fn main() -> u8 {
   claim if result == 0 { print returned 0 }
@@ -36,10 +34,10 @@ fn main() -> u8 {
 
   job = options.job()
   grid_count = grid.best_count_in_any_way(job)
-  if grid_count > max_grid_count {
+  if grid_count > max_cartons {
     return io.report(
       2,
-      "palletize: the best plain grid holds {grid_count} cartons, and the limit is {max_grid_count}",
+      "palletize: the best plain grid holds {grid_count} cartons, and the limit is {max_cartons}",
     )
   }
 

@@ -142,7 +142,7 @@ fn Mixer.best_splits(self, body: [Layer], per_layer: Int, least: Int) -> List<(H
   // The bottom layer carries all of the other cartons.
   carton = @job.retyped(@lower).carton
   by_strength = body[0].size + body[0].size * carton.crush_limit / carton.weight
-  most = min(by_strength, @job.cartons_by_weight())
+  most = min(by_strength, @job.most_cartons())
   var splits = List<(Hope, Size)>(), kept = 0
   for level, layer in body {
     kept += layer.size
@@ -157,9 +157,11 @@ fn Mixer.best_splits(self, body: [Layer], per_layer: Int, least: Int) -> List<(H
 }
 
 // Returns the job for the upper way, with this many lower layers and cartons as part of its pallet.
+// Its weight limit leaves room for just the cartons that the load may still take.
 fn Mixer.job_above(self, layers: Int, cartons: Int) -> Job {
   var above = @job.retyped(@upper)
   above.pallet.deck_height += layers * @job.retyped(@lower).carton.height
+  above.pallet.weight_limit = above.pallet.weight + @job.most_cartons() * @job.carton.weight
   above.pallet.weight += cartons * @job.carton.weight
   above
 }

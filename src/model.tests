@@ -248,6 +248,7 @@ pub fn is_valid_with_ways(job: Job, layers: [Layer], ways: [Way]) -> Bool {
   if pallet.deck_height + jobs.sum(own => own.carton.height) > pallet.height_limit { return false }
   count = layers.sum(layer => layer.size)
   if pallet.weight + count * job.carton.weight > pallet.weight_limit { return false }
+  if count > 1_000_000 { return false }
   var below: Layer = [Rect { x: 0, y: 0, length: pallet.length, width: pallet.width }]
   for level, layer in layers {
     if layer.is_empty() { return false }

@@ -143,6 +143,7 @@ pub spec fn is_within_limits(job: Job, layers: [Layer], height: Int) -> Bool {
   count = total_cartons(layers)
   (layers.size == 0 or pallet.deck_height + height <= pallet.height_limit)
     and (count == 0 or pallet.weight + count * job.carton.weight <= pallet.weight_limit)
+    and count <= 1_000_000
 }
 
 // Returns the load on the carton `base` at `level`, if each carton weighs `pieces` pieces that
@@ -391,4 +392,14 @@ pub spec fn is_no_fewer_in_any_way(job: Job, count: Int) -> Bool {
   every way: Way {
     if is_allowed(job, way) { is_no_fewer_than_any_grid(retyped(job, way), count) }
   }
+}
+
+// A load stops at a million cartons, so it can't match a grid that holds more. The command refuses
+// a job that has one.
+pub spec fn matches_grids(job: Job, count: Int) -> Bool {
+  count >= 1_000_000 or is_no_fewer_than_any_grid(job, count)
+}
+
+pub spec fn matches_grids_in_any_way(job: Job, count: Int) -> Bool {
+  count >= 1_000_000 or is_no_fewer_in_any_way(job, count)
 }

@@ -26,13 +26,13 @@ const topped_bottoms = 8
 type Search { job: Job, best: Load, best_merit: Merit, effort_left: Int = 0 }
   claim @best.job == @job and @best.is_upright()
   claim @best_merit.measures(@job, @best.layers)
-  claim rules.is_no_fewer_than_any_grid(@job, rules.total_cartons(@best.layers))
+  claim rules.matches_grids(@job, rules.total_cartons(@best.layers))
 
 // A search breaks ties and spends its effort by which side comes first. So there's one for each
 // order of the sides, and the best is kept. In a tie, that's the one for the job as it was given.
 pub fn best_load(job: Job) -> Load {
   claim result.job == job and result.is_upright()
-  claim rules.is_no_fewer_than_any_grid(job, rules.total_cartons(result.layers))
+  claim rules.matches_grids(job, rules.total_cartons(result.layers))
   claim best_search(job) returns _ and has_figures(result, best_search(job).best_merit)
 
   suited_to(job, best_search(job).best)
@@ -79,7 +79,7 @@ spec fn has_figures(load: Load, merit: Merit) -> Bool {
 
 fn best_search(job: Job) -> Search {
   claim rules.is_same_job(job, result.job)
-  claim rules.is_no_fewer_than_any_grid(job, result.best_merit.count)
+  claim rules.matches_grids(job, result.best_merit.count)
   claim Search.run(result.job) returns _ and Search.run(result.job).best_merit == result.best_merit
   claim every order in job.in_each_order() {
     Search.run(order) returns _ and Search.run(order).best_merit <= result.best_merit
@@ -173,7 +173,7 @@ fn Search.try_toppings(edit self, bottoms: [Layer], uppers: [Layer]) {
 
 fn Search.top_off(edit self, body: [Layer], uppers: [Layer]) {
   top = body.last() else return
-  if body.size == @job.layers_by_height() or @best.count() == @job.cartons_by_weight() { return }
+  if body.size == @job.layers_by_height() or @best.count() == @job.most_cartons() { return }
   load = inspection.inspect_upright(@job, copy body) catch _ { return }
   for pattern in topping.straddling(@job, top) + uppers {
     if @effort_left <= 0 { break }

@@ -12,8 +12,10 @@ pub fn pile(job: Job, next: fn([Layer]) -> Layer) -> List<Layer> {
   // A stack takes memory before it's inspected, so it has to keep to the limit too.
   claim rules.total_cartons(result) <= 1_000_000
 
-  var layers = List<Layer>(), left: Int = job.cartons_by_weight()
+  var layers = List<Layer>(), left: Int = job.most_cartons()
   while layers.size < grid.column_height(job) and left > 0 {
+    invariant left >= 0 and rules.total_cartons(layers) + left == job.most_cartons()
+
     layer = geometry.most_central(job, next(layers), left)
     if layer.is_empty() { break }
     left -= layer.size

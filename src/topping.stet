@@ -27,7 +27,7 @@ pub fn straddling(job: Job, layer: Layer) -> List<Layer> {
 // work that this takes is subtracted from `effort_left`, and it stops early if that runs out.
 pub fn partial_layer(load: Load, way: Way, pattern: Layer, edit effort_left: Int) -> Layer {
   job = load.job
-  spare_count = job.cartons_by_weight() - load.count()
+  spare_count = job.most_cartons() - load.count()
   bases = contacts.supported(job.retyped(way), load.layers, pattern)
   var joints = List.filled_by(load.layers.size, level => {
     upper: [Rect] = if level + 1 < load.layers.size { load.layers[level + 1] } else { bases }

@@ -158,7 +158,7 @@ proof fn carries_its_column(job: Job, layers: [Layer], bottom: [Rect], level: In
 
 proof fn columns_are_acceptable(job: Job, layers: [Layer], bottom: [Rect]) {
   require is_bottom_layer(job, bottom), is_in_columns(layers, bottom)
-  require layers.size <= column_height(job), rules.total_cartons(layers) <= job.cartons_by_weight()
+  require layers.size <= column_height(job), rules.total_cartons(layers) <= job.most_cartons()
   claim inspection.is_acceptable_upright(job, layers)
 
   // Each carton stands on the deck or on its twin, and carries only its own column.

@@ -6,7 +6,7 @@ spec fn beats_laid_grids(job: Job, count: Int) -> Bool {
 }
 
 spec fn beats_grids(job: Job, way: Way, count: Int) -> Bool {
-  not rules.is_allowed(job, way) or rules.is_no_fewer_than_any_grid(rules.retyped(job, way), count)
+  not rules.is_allowed(job, way) or rules.matches_grids(rules.retyped(job, way), count)
 }
 
 spec fn turned(plain: rules.PlainGrid) -> rules.PlainGrid {
@@ -31,11 +31,11 @@ proof fn grid_turns(a: Job, b: Job, plain: rules.PlainGrid) {
 }
 
 proof fn grids_turn(a: Job, b: Job, count: Int) {
-  require rules.is_same_job(a, b), rules.is_no_fewer_than_any_grid(a, count)
-  claim rules.is_no_fewer_than_any_grid(b, count)
+  require rules.is_same_job(a, b), rules.matches_grids(a, count)
+  claim rules.matches_grids(b, count)
 
   prove every plain: rules.PlainGrid {
-    if rules.is_valid_grid(b, plain) { count >= plain.count }
+    if rules.is_valid_grid(b, plain) { count >= min(plain.count, 1_000_000) }
   } by {
     if rules.is_valid_grid(b, plain) { grid_turns(a, b, plain) }
   }
@@ -56,5 +56,5 @@ proof fn grids_of_each_way_turn(a: Job, b: Job, count: Int) {
 }
 
 proof fn weight_limits_each_grid(job: Job, count: Int) {
-  claim if count >= job.cartons_by_weight() { beats_laid_grids(job, count) }
+  claim if count >= job.most_cartons() { beats_laid_grids(job, count) }
 }
