@@ -41,7 +41,7 @@ pub fn useful_spans(carton: Carton, deck_side: Int, extra: Int, count: Size) -> 
 }
 
 // Returns none if there are too many.
-fn sums_of_sides(carton: Carton, span: Int) -> List<Int>? {
+pub fn sums_of_sides(carton: Carton, span: Int) -> List<Int>? {
   var sums = Set<Int>()
   for longs in 0..=span / carton.long_side() {
     start = longs * carton.long_side()

@@ -59,11 +59,11 @@ pub fn grids_over(job: Job, layer: [Rect]) -> List<Layer> {
 
 // Returns how far past each edge it's worth planning, which is as far as a carton on the deck can
 // stick out, and then one on top of that.
-fn reach(job: Job) -> Int {
+pub fn reach(job: Job) -> Int {
   min(job.overhang, 2 * job.carton.long_side() * (whole_base - job.min_support) / whole_base)
 }
 
-fn outline(layer: [Rect]) -> Rect {
+pub fn outline(layer: [Rect]) -> Rect {
   var left = layer[0].x, right = left, front = layer[0].y, back = front
   for base in layer {
     left = min(left, base.x)
@@ -75,7 +75,7 @@ fn outline(layer: [Rect]) -> Rect {
   Rect { x: left, y: front, length: right - left, width: back - front }
 }
 
-fn centered(job: Job, layer: [Rect]) -> Layer {
+pub fn centered(job: Job, layer: [Rect]) -> Layer {
   area = outline(layer)
   dx = (job.pallet.length - area.length).floor_div(2) - area.x
   dy = (job.pallet.width - area.width).floor_div(2) - area.y

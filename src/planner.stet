@@ -154,16 +154,22 @@ fn Planner.pinwheel_above(
 
 // Returns the densest layers that were found for `area`, in each packing. The best pinwheel is
 // among them even if it's no denser, since it may stack better.
-pub fn Planner.layouts(self, area: Rect) -> List<Layer> {
+pub fn Planner.layouts(self, area: Rect, max_cuts: Size = max_outer_cuts) -> List<Layer> {
   var divisions: List<Division> = [@division_of(area)]
   most = @most_by_area(@xs.position(area.length), @ys.position(area.width))
-  x_pairs = @xs.cut_pairs(@carton, area.length, max_outer_cuts)
-  y_pairs = @ys.cut_pairs(@carton, area.width, max_outer_cuts)
+  x_pairs = @xs.cut_pairs(@carton, area.length, max_cuts)
+  y_pairs = @ys.cut_pairs(@carton, area.width, max_cuts)
   if @pinwheel_above(0, most, x_pairs, y_pairs) is some(plan) {
     divisions.push_unique(plan.division)
   }
 
   divisions.flat_map(division => Packing.all.map(packing => @lay_out(area, division, packing)))
+}
+
+// Returns whether `area` would hold fewer if it were any shorter, or any narrower.
+pub fn Planner.needs_all_of(self, area: Rect) -> Bool {
+  (i, j) = (@xs.position(area.length), @ys.position(area.width))
+  @count(i, j) > max(@count(i - 1, j), @count(i, j - 1))
 }
 
 fn Planner.division_of(self, area: Rect) -> Division {
