@@ -360,8 +360,8 @@ test "the count is the better one whichever side is given first" with scenarios 
   (job, count) = each(
     ("{deck_job} --pallet 1200x800", 87),
     ("{deck_job} --pallet 800x1200", 87),
-    ("{carton_job} --carton 470x200x380", 33),
-    ("{carton_job} --carton 200x470x380", 33),
+    ("{carton_job} --carton 470x200x380", 34),
+    ("{carton_job} --carton 200x470x380", 34),
   )
   with_tool(() => {
     ran = run_command("{job} --max-height 1600 --max-weight 1000")

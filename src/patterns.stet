@@ -59,8 +59,11 @@ pub fn grids_over(job: Job, layer: [Rect]) -> List<Layer> {
 
 // Returns how far past each edge it's worth planning, which is as far as a carton on the deck can
 // stick out, and then one on top of that.
-pub fn reach(job: Job) -> Int {
-  min(job.overhang, 2 * job.carton.long_side() * (whole_base - job.min_support) / whole_base)
+pub fn reach(job: Job) -> Int { min(job.overhang, most_growth(job)) }
+
+// Returns how much longer a layer can be than what it rests on, if its end cartons have support.
+pub fn most_growth(job: Job) -> Int {
+  2 * job.carton.long_side() * (whole_base - job.min_support) / whole_base
 }
 
 pub fn outline(layer: [Rect]) -> Rect {

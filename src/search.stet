@@ -7,6 +7,7 @@ import ./geometry { Layer }
 import ./grid
 import ./inspection { Load, carton_count }
 import ./job { Job }
+import ./layering
 import ./merit { Merit }
 import ./patterns
 import ./rules
@@ -28,9 +29,20 @@ type Search { job: Job, best: Load, best_merit: Merit, effort_left: Int = 0 }
   claim @best_merit.measures(@job, @best.layers)
   claim rules.matches_grids(@job, rules.total_cartons(@best.layers))
 
+// The second search gets the sides in one order, so the order that they came in can't matter. Its
+// load is only taken if it holds more.
+pub fn best_load(job: Job) -> Load {
+  claim result.job == job and result.is_upright()
+  claim rules.matches_grids(job, rules.total_cartons(result.layers))
+
+  first = first_load(job)
+  second = layering.best_load(job.with_long_sides_first(), :upright, :upright, first.count() + 1)
+  if second.count() > first.count() { suited_to(job, second) } else { first }
+}
+
 // A search breaks ties and spends its effort by which side comes first. So there's one for each
 // order of the sides, and the best is kept. In a tie, that's the one for the job as it was given.
-pub fn best_load(job: Job) -> Load {
+pub fn first_load(job: Job) -> Load {
   claim result.job == job and result.is_upright()
   claim rules.matches_grids(job, rules.total_cartons(result.layers))
   claim best_search(job) returns _ and has_figures(result, best_search(job).best_merit)

@@ -61,6 +61,12 @@ test "another order's load is only taken if it's better, and is listed by x and 
   expect layers.all(layer => layer.map(base => (base.x, base.y)).is_sorted())
 }
 
+test "the first search's load is only given up for one that holds more" (real: RealJob) {
+  set_time_limit(120s)
+  (first, best) = (first_load(real.job()), best_load(real.job()))
+  expect best.layers == first.layers or best.count() > first.count()
+}
+
 test "a denser pattern replaces the plain grid" {
   job = job_for(400, 300)
   expect grid.best_count(job) == 36

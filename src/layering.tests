@@ -1,0 +1,65 @@
+import ./job { Carton, Pallet }
+import ./model
+import ./samples { SmallJob, SmallLimits }
+
+fn layer_counts(load: Load) -> List<Int> { load.layers.map(layer => Int(layer.size)) }
+
+// In mm and kg, with room for four upright layers.
+fn job_for(length: job.Length, width: job.Length, crush_limit: job.Allowance) -> Job {
+  Job {
+    carton: Carton { length, width, height: 250, weight: 10, crush_limit },
+    pallet: Pallet { length: 1200, width: 1000, height_limit: 1000, weight_limit: 5000 },
+    overhang: 0,
+    min_support: 75_000,
+  }
+}
+
+fn upright_counts(job: Job, least: Int = 1) -> List<Int> {
+  layer_counts(best_load(job, :upright, :upright, least))
+}
+
+test "a load is valid, and has the lower way under the upper" (
+  small: SmallJob,
+  limits: SmallLimits,
+  lower: Way,
+  upper: Way,
+) {
+  set_time_limit(120s)
+  job = small.with_ways(limits).with_long_sides_first()
+  if not (job.allows(lower) and job.allows(upper)) { return }
+  load = best_load(job, lower, upper, 1)
+  expect model.is_valid_with_ways(job, load.layers, load.ways)
+  var runs = load.ways
+  runs.dedup()
+  expect runs.is_empty() or runs == if lower == upper { [lower] } else { [lower, upper] }
+}
+
+test "the load is empty if it can't hold the least that's asked for" {
+  expect upright_counts(job_for(400, 300, 100), 40) == [10, 10, 10, 10]
+  expect upright_counts(job_for(400, 300, 100), 41) == []
+}
+
+test "the top layer stops at the weight limit" {
+  var job = job_for(400, 300, 100)
+  job.pallet.weight_limit = 259
+  expect upright_counts(job) == [10, 10, 5]
+}
+
+// Six columns of two can each take half a carton more.
+test "a partial layer uses the strength that's left" {
+  expect upright_counts(job_for(400, 500, 15)) == [6, 6, 3]
+}
+
+test "each layer may be wider than the one below" {
+  var job = Job { ..job_for(300, 300, 100), overhang: 200, min_support: 50_000 }
+  job.pallet = Pallet { ..job.pallet, length: 500, width: 300, height_limit: 750 }
+  expect upright_counts(job) == [2, 4, 6]
+}
+
+test "a stack of very many layers is left to the first search" {
+  var job = job_for(400, 300, 1_000_000)
+  job.pallet = Pallet { ..job.pallet, height_limit: 250 * 200, weight_limit: 1_000_000 }
+  expect upright_counts(job, 2000).size == 200
+  job.pallet.height_limit += 250
+  expect upright_counts(job) == []
+}
