@@ -647,6 +647,18 @@ test "a layer on its side fills the height that upright ones leave" with scenari
   })
 }
 
+// Three upright layers of 14, in blocks of nine and five, can go under seven grids of 12.
+test "two blocks go under a grid that's another way up" with scenarios {
+  with_tool(() => {
+    ran = run_command(
+      "--carton 398x206x252 --weight 17 --crush 1000 --side-crush 136 --pallet 1219x1016 "
+        + "--max-height 2200 --max-weight 2500 --json"
+    )
+    printed = json.decode<Summary>(ran.stdout) catch e { panic("{e}") }
+    expect printed.count >= 126
+  })
+}
+
 test "a limit of 0 allows a way, with nothing on top" with scenarios {
   with_tool(() => {
     expect run_command(
