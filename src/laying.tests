@@ -53,3 +53,12 @@ test "the order of the sides changes no count, ways or overhang" (real: RealJob)
 
   expect figures.size == 1
 }
+
+// Few jobs have a simple load that's hard to find, so this tries more than a quick run would draw.
+test "no simple load with two ways up holds more" {
+  set_time_limit(120s)
+  job = RealJob { seed: u64(each(0..100)) }.for_two_ways()
+  count = best_answer(job).load.count()
+  expect model.best_simple_count(job, :upright, :side, count) == count
+  expect model.best_simple_count(job, :side, :upright, count) == count
+}

@@ -319,3 +319,61 @@ pub fn best_grid_count(job: Job) -> Int {
 
   count
 }
+
+// Returns as many rows as fit in `room`, centered in it, of `columns` cartons that start at `x`.
+fn block(x: Int, columns: Int, length: Int, width: Int, room: Int) -> Layer {
+  rows = room / width
+  List.filled_by(columns * rows, at => Rect {
+    x: x + at / rows * length,
+    y: (room - rows * width) / 2 + at % rows * width,
+    length,
+    width,
+  })
+}
+
+// Returns the layers that fill the deck with one block, or with two that face different ways.
+fn simple_layers(job: Job) -> List<Layer> {
+  Job { carton, pallet, .. } = job
+  var layers = Set<Layer>()
+  for (a, b) in [(carton.length, carton.width), (carton.width, carton.length)] {
+    for is_turned in [false, true] {
+      (along, across) = if is_turned { (pallet.width, pallet.length) } else { (pallet.length, pallet.width) }
+      for first in 1..=along / a {
+        for second in [0, (along - first * a) / b] {
+          x = (along - first * a - second * b) / 2
+          layer = block(x, first, a, b, across) + block(x + first * a, second, b, a, across)
+          layers.add(layer.map(base => if is_turned {
+            Rect { x: base.y, y: base.x, length: base.width, width: base.length }
+          } else { base }))
+        }
+      }
+    }
+  }
+
+  layers.keys()
+}
+
+// Returns the most that columns of a simple layer hold under columns of one that's another way up,
+// or `least` if none holds more.
+pub fn best_simple_count(job: Job, lower: Way, upper: Way, least: Int) -> Int {
+  [below, above] = layer_jobs(job, [lower, upper]) else panic("there are two ways")
+  height = job.pallet.height_limit - job.pallet.deck_height
+  uppers = simple_layers(above)
+  var best = least
+  for bottom in simple_layers(below) {
+    for top in uppers {
+      if not top.all(base => is_placed_well(above, [base], bottom, base)) { continue }
+      for lows in 1..=height / below.carton.height {
+        for highs in reverse 1..=(height - lows * below.carton.height) / above.carton.height {
+          count = lows * bottom.size + highs * top.size
+          if count <= best { break }
+          layers = List.filled(lows, bottom) + List.filled(highs, top)
+          ways = List.filled(lows, lower) + List.filled(highs, upper)
+          if is_valid_with_ways(job, layers, ways) { best = count }
+        }
+      }
+    }
+  }
+
+  best
+}

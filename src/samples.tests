@@ -126,6 +126,24 @@ pub fn RealJob.with_ways(self) -> Job {
   job
 }
 
+// Returns a tall job whose cartons are too weak on their side to fill it that way alone. They're
+// small enough for a layer to have many layouts, of which few fit under a layer of the other way.
+pub fn RealJob.for_two_ways(self) -> Job {
+  var job = Job { ..@job(), overhang: 0, min_support: 75_000 }, rng = random.new(~@seed)
+  job.carton = Carton {
+    length: 1000 * (280 + rng.below(200)),
+    width: 1000 * (150 + rng.below(130)),
+    height: 1000 * (150 + rng.below(200)),
+    weight: 1000,
+    crush_limit: 100_000,
+    side_crush_limit: 1000 * (3 + rng.below(6)),
+  }
+
+  job.pallet.height_limit = 2_200_000
+  job.pallet.weight_limit = 10_000_000
+  job
+}
+
 pub fn RealJob.job(self) -> Job {
   var rng = random.new(@seed)
   (length, width, deck_height, pallet_weight) = real_pallets[rng.below(real_pallets.size)]
