@@ -5,6 +5,7 @@ import parallel
 import ./geometry { Offset }
 import ./inspection { Load }
 import ./job { Job, Way }
+import ./layering
 import ./merit { Rank }
 import ./mixing
 import ./rules
@@ -141,7 +142,9 @@ spec fn Trial.is_for(self, job: Job) -> Bool {
     and @job == job.limited_to(@lower, @upper)
 }
 
-type Finding { trial: Trial, load: Load, rank: Rank }
+// `is_first` says that the first search found the load. Such a load wins a tie with another
+// trial's.
+type Finding { trial: Trial, load: Load, rank: Rank, is_first: Bool }
   claim @load.job == @trial.job and @rank.measures(@load)
 
 fn best_laid(job: Job, upright_count: Int) -> Finding {
@@ -161,7 +164,8 @@ fn best_laid(job: Job, upright_count: Int) -> Finding {
   (alone, mixed) = (trials(job, false), trials(job, true))
   var findings = List.filled_by(alone.size, at => alone[at].run(upright_count))
   findings.append(parallel.filled_by(mixed.size, at => mixed[at].run(upright_count)))
-  winner = findings.find_max_by(finding => finding.rank) else panic("the job allows laying")
+  winner = findings.find_max_by(finding => (finding.rank, finding.is_first))
+    else panic("the job allows laying")
   prove if job.allows(:side) { alone.has(Trial(job, :side, :side)) }
   prove if job.allows(:end) { alone.has(Trial(job, :end, :end)) }
   findings.remove(winner)
@@ -173,18 +177,23 @@ fn Trial.run(self, upright_count: Int) -> Finding {
     rules.matches_grids(rules.retyped(@job, @lower), result.rank.count)
   }
 
-  load = if @lower == @upper {
-    all_one_way(@job, @lower)
-  } else {
-    least = max(upright_count + 1, grid.best_count_in_any_way(@job))
+  // With one way, these are the searches that the retyped job would get.
+  is_mixed = @lower != @upper
+  least = if is_mixed { max(upright_count + 1, grid.best_count_in_any_way(@job)) } else { 0 }
+  first = if is_mixed {
     mixing.best_load(@job, @lower, @upper, least)
+  } else {
+    all_one_way(@job, @lower)
   }
 
-  Finding { trial: self, rank: Rank.of(load), load }
+  second = layering.best_load(@job, @lower, @upper, max(least, first.count() + 1))
+  is_first = first.count() >= second.count()
+  load = if is_first { first } else { second }
+  Finding { trial: self, rank: Rank.of(load), load, is_first }
 }
 
 fn all_one_way(job: Job, way: Way) -> Load {
-  layers = search.best_load(job.retyped(way)).layers
+  layers = search.first_load(job.retyped(way)).layers
   ways = List.filled(layers.size, way)
   inspection.inspect(job, layers, ways) catch _ {
     panic("a retyped job's load is safe that way up")

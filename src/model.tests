@@ -337,14 +337,21 @@ fn simple_layers(job: Job) -> List<Layer> {
   var layers = Set<Layer>()
   for (a, b) in [(carton.length, carton.width), (carton.width, carton.length)] {
     for is_turned in [false, true] {
-      (along, across) = if is_turned { (pallet.width, pallet.length) } else { (pallet.length, pallet.width) }
+      (along, across) = if is_turned {
+        (pallet.width, pallet.length)
+      } else {
+        (pallet.length, pallet.width)
+      }
+
       for first in 1..=along / a {
         for second in [0, (along - first * a) / b] {
           x = (along - first * a - second * b) / 2
           layer = block(x, first, a, b, across) + block(x + first * a, second, b, a, across)
           layers.add(layer.map(base => if is_turned {
             Rect { x: base.y, y: base.x, length: base.width, width: base.length }
-          } else { base }))
+          } else {
+            base
+          }))
         }
       }
     }
