@@ -1,5 +1,6 @@
 // Looks for the best load of upright cartons. It starts from the best plain grid, and only gives up
-// a load for a better one that has passed inspection.
+// a load for a better one that has passed inspection. The first search is here, and the second is
+// in layering.stet.
 part proofs/search
 
 import parallel
@@ -29,15 +30,29 @@ type Search { job: Job, best: Load, best_merit: Merit, effort_left: Int = 0 }
   claim @best_merit.measures(@job, @best.layers)
   claim rules.matches_grids(@job, rules.total_cartons(@best.layers))
 
-// The second search gets the sides in one order, so the order that they came in can't matter. Its
-// load is only taken if it holds more.
+// The first search's load is only given up for one that holds more.
 pub fn best_load(job: Job) -> Load {
   claim result.job == job and result.is_upright()
   claim rules.matches_grids(job, rules.total_cartons(result.layers))
+  claim first_load(job) returns _
+  claim second_load(job.with_long_sides_first(), first_load(job).count()) returns _
+  claim if second_load(job.with_long_sides_first(), first_load(job).count()) returns second {
+    have_same_figures(
+      result,
+      if second.count() > first_load(job).count() { second } else { first_load(job) },
+    )
+  }
 
+  // The second search gets the sides in one order, so the order that they came in can't matter.
   first = first_load(job)
-  second = layering.best_load(job.with_long_sides_first(), :upright, :upright, first.count() + 1)
+  second = second_load(job.with_long_sides_first(), first.count())
   if second.count() > first.count() { suited_to(job, second) } else { first }
+}
+
+fn second_load(job: Job, to_beat: Int) -> Load {
+  claim result.job.pallet == job.pallet and result.is_upright()
+
+  layering.best_load(job.retyped(:upright), :upright, :upright, to_beat + 1)
 }
 
 // A search breaks ties and spends its effort by which side comes first. So there's one for each
