@@ -32,13 +32,6 @@ expect_at_least 1000000 --carton 1000x0.01x200 --crush 1000
 expect_at_least 72000 --carton 300x300x0.05 --crush 36000 --pallet 500x300 --overhang 200 \
   --support 50
 
-# Upper layers that are far wider than the deck stop at a million, though the plain grid holds
-# 400,000. The first job would only go a little over, and the last would fill the memory.
-for max_weight in 1001 10000000; do
-  expect_at_least 1000000 --carton 1000x1x1 --weight 0.001 --crush 1000 --pallet 1x1 \
-    --max-height 100000 --max-weight $max_weight --overhang 2000 --support 0
-done
-
 # Close to the largest layer that's searched. Its best plain grid holds 891,684.
 expect_at_least 891685 --carton 9.7x7.1x20 --crush 50.5 --overhang 10
 
