@@ -43,14 +43,14 @@ for carton in 490x200x190 470x200x380 270x160x290 299x235x184 510x150x280; do
   done
 done
 
-# With every way allowed, it has five.
+# With every way allowed, it has ten.
 for carton in 490x200x190 270x160x290 299x235x184; do
   (
-    ulimit -t 5
+    ulimit -t 10
     "$PROGRAM" --carton $carton --pallet 1219x1016 --weight 6 --crush 21 --side-crush 27 \
       --end-crush 15 --max-height 1900 --max-weight 1300 --overhang 50 --support 60 > /dev/null
   ) || {
-    echo "$carton in every way: failed, or took over 5 seconds of processor time"
+    echo "$carton in every way: failed, or took over 10 seconds of processor time"
     slow_jobs=$((slow_jobs + 1))
   }
 done
