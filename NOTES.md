@@ -33,12 +33,13 @@ None.
 - A grid with its corners left out isn't a plain grid.
 - Tipping isn't checked, apart from rule 17. A center that's exactly on the edge isn't past it.
 - A value that's exactly at its limit is allowed, except that rounding may err on the safe side at exactly the crush limit. Loads are rounded up by less than a ten-billionth of a carton's weight at each contact, which can cost an interlocked stack a carton or two. Columns are always exact.
-- Very thin cartons that cross may be slow, and a looser limit may now and then find a carton fewer.
-- Among loads with as many cartons, the one with the most upright wins, then the fewest layers, then the least overhang, then the fullest lower layers, and then the most cartons that bridge two or more below. A load that the search didn't try may be better.
+- Very thin cartons that cross may be slow.
+- Among loads with as many cartons, the one with the most upright wins, then the fewest layers, then the least overhang, then the fullest lower layers, and then the most cartons that bridge two or more below. A load that the search didn't try may be better, and the second search only looks for loads with more cartons than the first found.
 - With `--center`, that choice is made before the slide, which may then use more of the allowed overhang and leave less support.
 - If the whole slide would break rule 2, 3 or 17, the load slides straight toward the middle until a limit stops it. It then goes on along x and along y, until 0.001 more along either would break a rule or take it past the rounded slide.
 - A lower layer may have gaps too, where a pattern's carton would lack support.
 - The load that's printed is rounded to the nearest 0.001, and the support is rounded down.
 - No count in the report has a separator.
 - The search is limited by work and not by time, so a job gets the same answer on every machine. Large layers get fewer patterns, and a job with room for over 20,000 cartons in one layer gets only plain grids that way up, with at most some cartons that straddle them on top.
+- A way up gets no second search if there's room for over 1000 cartons in a layer or for over 200 layers, or if the carton's sides add up to over 400 different lengths along the deck.
 - A layer isn't drawn if the short side of the face that its cartons rest on is under a thirtieth of the deck's longer side, counting any overhang.
