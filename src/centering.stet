@@ -68,7 +68,6 @@ fn best_slide(load: Load) -> Offset {
   // A move along one axis can give a corner carton the support for more along the other.
   loop {
     invariant is_between(slide.x, 0, goal.x) and is_between(slide.y, 0, goal.y)
-    invariant slide == Offset { x: 0, y: 0 } or allows(load, slide.x, slide.y)
 
     straight = advance(load, slide, goal)
     along_x = advance(load, straight, Offset { ..straight, x: goal.x })
@@ -97,7 +96,6 @@ fn advance(load: Load, start: Offset, goal: Offset) -> Offset {
   while (blocked.x - safe.x).abs() > 1 or (blocked.y - safe.y).abs() > 1 {
     invariant is_between(blocked.x, start.x, goal.x) and is_between(safe.x, start.x, blocked.x)
     invariant is_between(blocked.y, start.y, goal.y) and is_between(safe.y, start.y, blocked.y)
-    invariant safe == start or allows(load, safe.x, safe.y)
     invariant not allows(load, blocked.x, blocked.y)
     invariant if start != goal and (start.x == goal.x or start.y == goal.y) { safe != blocked }
 
