@@ -48,7 +48,7 @@ It exits with 0 if it found a load, 1 if not even one carton fits, 2 for a wrong
 It uses up to four cores. On four, an ordinary job takes about a second at most, or two to three if a layer has hundreds of cartons, and a million cartons take 3 to 15 seconds and 200 MB to 1 GB. On one core it takes up to four times as long. The time also grows with the number of contacts, so it can be minutes if very thin cartons cross, each resting on thousands of others.
 
 ## How good the load is
-There are two searches. The first stacks a few dense layers that are planned for your deck. The second builds stacks a layer at a time, from a wide choice of layers that changes little when the deck or the overhang grows, and its load is taken if it holds more. Both stop after a fixed amount of work.
+There are two searches. The first stacks a few dense layers that are planned for your deck. The second builds stacks a layer at a time, from a wide choice of layers that changes little when the deck or the overhang grows, and its load is taken if it holds more. Both stop after a fixed amount of work, so a job gets the same answer on every machine.
 
 **A looser limit still loses cartons in about 1 step in 350, and more than one carton in about 1 in 900.** That was measured on drawn jobs of real sizes, about half of which allowed laying down:
 
