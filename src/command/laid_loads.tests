@@ -1,0 +1,145 @@
+// What's printed with --side-crush and --end-crush.
+import json
+import server/scenarios { CommandResult, run_command }
+import ../main { with_tool }
+import ../summary { Summary }
+import ./expected_json { cartons_json }
+
+test "a carton that only fits on its end has that way's limit" with scenarios {
+  with_tool(() => {
+    expect run_command(
+      "--carton 500x200x300 --weight 10 --crush 100 --side-crush 100 --end-crush 10 "
+        + "--pallet 200x300 --deck-height 100 --pallet-weight 7 --max-height 1600 "
+        + "--max-weight 1000 --json"
+    )
+      == CommandResult {
+        stdout: `{"count":2,"plain_grid_count":2,"upright_count":0,"layer_counts":[1,1],`
+          + `"layer_ways":["end","end"],"height":1100.000,"weight":27.000,`
+          + cartons_json([
+            ([1, 0, 0, 100, 200, 300, 500], "10.000"),
+            ([2, 0, 0, 600, 200, 300, 500], "0.000"),
+          ]),
+      }
+  })
+}
+
+test "cartons stay upright if laying them down gains nothing" with scenarios {
+  with_tool(() => {
+    expect run_command(
+      "--carton 500x300x200 --weight 10 --crush 100 --side-crush 100 --pallet 500x600 "
+        + "--max-height 600 --max-weight 1000 --json"
+    )
+      == CommandResult {
+        stdout: `{"count":6,"plain_grid_count":6,"upright_count":6,"layer_counts":[2,2,2],`
+          + `"layer_ways":["upright","upright","upright"],"height":600.000,"weight":60.000,`
+          + cartons_json([
+            ([1, 0, 0, 0, 500, 300, 200], "20.000"),
+            ([1, 0, 300, 0, 500, 300, 200], "20.000"),
+            ([2, 0, 0, 200, 500, 300, 200], "10.000"),
+            ([2, 0, 300, 200, 500, 300, 200], "10.000"),
+            ([3, 0, 0, 400, 500, 300, 200], "0.000"),
+            ([3, 0, 300, 400, 500, 300, 200], "0.000"),
+          ]),
+      }
+  })
+}
+
+test "a layer on its side fills the height that upright ones leave" with scenarios {
+  with_tool(() => {
+    ran = run_command(
+      "--carton 570x240x280 --weight 8 --crush 100 --pallet 1200x1000 --deck-height 144 "
+        + "--max-height 1800 --max-weight 1000 --side-crush 60 --json"
+    )
+    printed = json.decode<Summary>(ran.stdout) catch e { panic("{e}") }
+    expect printed.count >= 46 and printed.upright_count == 40
+  })
+}
+
+// Three upright layers of 14, in blocks of nine and five, can go under seven grids of 12.
+test "two blocks go under a grid that's another way up" with scenarios {
+  with_tool(() => {
+    ran = run_command(
+      "--carton 398x206x252 --weight 17 --crush 1000 --side-crush 136 --pallet 1219x1016 "
+        + "--max-height 2200 --max-weight 2500 --json"
+    )
+    printed = json.decode<Summary>(ran.stdout) catch e { panic("{e}") }
+    expect printed.count >= 126
+  })
+}
+
+test "a limit of 0 allows a way, with nothing on top" with scenarios {
+  with_tool(() => {
+    expect run_command(
+      "--carton 500x200x300 --weight 10 --crush 100 --side-crush 0 --pallet 500x600 "
+        + "--max-height 500 --max-weight 1000 --json"
+    )
+      == CommandResult {
+        stdout: `{"count":5,"plain_grid_count":3,"upright_count":3,"layer_counts":[3,2],`
+          + `"layer_ways":["upright","side"],"height":500.000,"weight":50.000,`
+          + cartons_json([
+            ([1, 0, 0, 0, 500, 200, 300], "6.667"),
+            ([1, 0, 200, 0, 500, 200, 300], "6.667"),
+            ([1, 0, 400, 0, 500, 200, 300], "6.667"),
+            ([2, 0, 0, 300, 500, 300, 200], "0.000"),
+            ([2, 0, 300, 300, 500, 300, 200], "0.000"),
+          ]),
+      }
+  })
+}
+
+test "cartons that are stronger on their side go under upright ones" with scenarios {
+  with_tool(() => {
+    expect run_command(
+      "--carton 200x500x300 --weight 10 --crush 5 --side-crush 16 --pallet 600x500 "
+        + "--max-height 500 --max-weight 1000 --json"
+    )
+      == CommandResult {
+        stdout: `{"count":5,"plain_grid_count":4,"upright_count":3,"layer_counts":[2,3],`
+          + `"layer_ways":["side","upright"],"height":500.000,"weight":50.000,`
+          + cartons_json([
+            ([1, 0, 0, 0, 300, 500, 200], "15.000"),
+            ([1, 300, 0, 0, 300, 500, 200], "15.000"),
+            ([2, 0, 0, 200, 200, 500, 300], "0.000"),
+            ([2, 200, 0, 200, 200, 500, 300], "0.000"),
+            ([2, 400, 0, 200, 200, 500, 300], "0.000"),
+          ]),
+      }
+  })
+}
+
+test "the report names each layer's way, and each way's greatest load" with scenarios {
+  with_tool(() => {
+    expect run_command(
+      "--carton 2000x20x30 --weight 10 --crush 100 --side-crush 5 --pallet 2000x60 "
+        + "--max-height 80 --max-weight 1000"
+    )
+      == CommandResult {
+        stdout: """
+          8 cartons in 3 layers (the best plain grid holds 6)
+
+          Height         80 (limit 80)
+          Weight         80 (limit 1000)
+          Most overhang  0 (limit 0)
+          Least support  100% (required 75%)
+          Greatest load  16.667 (crush limit 100, upright)
+          Greatest load  0 (crush limit 5, on side)
+          Upright only   6
+
+          Layers 1-2: 3 cartons, upright, too small to draw
+
+          Layer 3: 2 cartons, on side, too small to draw
+
+          carton  layer  x   y   z  size x  size y  size z  support %    load
+               1      1  0   0   0    2000      20      30        100  16.667
+               2      1  0  20   0    2000      20      30        100  16.667
+               3      1  0  40   0    2000      20      30        100  16.667
+               4      2  0   0  30    2000      20      30        100   6.667
+               5      2  0  20  30    2000      20      30        100   6.667
+               6      2  0  40  30    2000      20      30        100   6.667
+               7      3  0   0  60    2000      30      20        100       0
+               8      3  0  30  60    2000      30      20        100       0
+
+          """,
+      }
+  })
+}

@@ -1,0 +1,146 @@
+// What's printed for jobs that neither lay cartons down nor center the load.
+import server/scenarios { CommandResult, run_command }
+import ../main { two_columns, with_tool }
+import ../model
+
+test "reports the load and every carton's position" with scenarios {
+  with_tool(() => {
+    expect run_command("{two_columns} --deck-height 144 --pallet-weight 25") == CommandResult {
+      stdout: """
+        4 cartons in 2 layers (the best plain grid holds 4)
+
+        Height         645 (limit 900)
+        Weight         55 (limit 100)
+        Most overhang  0 (limit 0)
+        Least support  100% (required 75%)
+        Greatest load  7.5 (crush limit 8)
+
+        Layers 1-2: 2 cartons
+        ┌───────────────────────┬───────────────────────┐
+        │                       │                       │
+        │                       │                       │
+        │                       │                       │
+        │                       │                       │
+        │                       │                       │
+        │                       │                       │
+        │                       │                       │
+        │                       │                       │
+        └───────────────────────┴───────────────────────┘
+
+        carton  layer    x  y      z  size x  size y  support %  load
+             1      1    0  0    144     400     300        100   7.5
+             2      1  400  0    144     400     300        100   7.5
+             3      2    0  0  394.5     400     300        100     0
+             4      2  400  0  394.5     400     300        100     0
+
+        """,
+    }
+  })
+}
+
+test "prints JSON" with scenarios {
+  carton = `"y":0.000,"z":0.000,"size_x":400.000,"size_y":300.000,"support_percent":100.000`
+  with_tool(() => {
+    expect run_command("{two_columns} --max-weight 8 --json").stdout
+      == `{"count":1,"plain_grid_count":1,"layer_counts":[1],"height":250.500,"weight":7.500,`
+        + `"cartons":[{"layer":1,"x":200.000,`
+        + carton
+        + `,"load":0.000}]}`
+        + "\n"
+  })
+}
+
+test "a support of 0 or just over 1 is allowed, and x is along the deck's first side"
+    with scenarios {
+  (sides, size) = each(
+    ("--carton 400x300x200 --pallet 300x400 --support 1.001", `"size_x":300.000,"size_y":400.000`),
+    ("--carton 300x400x200 --pallet 400x300 --support 0", `"size_x":400.000,"size_y":300.000`),
+  )
+  with_tool(() => {
+    expect run_command("{sides} --weight 5 --crush 5 --max-height 1000 --max-weight 100 --json")
+      == CommandResult {
+        stdout: `{"count":2,"plain_grid_count":2,"layer_counts":[1,1],"height":400.000,`
+          + `"weight":10.000,"cartons":[{"layer":1,"x":0.000,"y":0.000,"z":0.000,`
+          + size
+          + `,"support_percent":100.000,"load":5.000},{"layer":2,"x":0.000,"y":0.000,"z":200.000,`
+          + size
+          + `,"support_percent":100.000,"load":0.000}]}`
+          + "\n",
+      }
+  })
+}
+
+// The upper layer is the lower one's mirror image. Its corner cartons have 45 of their 330 over a
+// gap, so they're 86.363% supported.
+test "the README's example has uneven support and loads" with scenarios {
+  with_tool(() => {
+    report = run_command(
+      "--carton 450x330x700 --weight 12.5 --crush 60 --pallet 1200x1000 --deck-height 144 "
+        + "--max-height 1600 --max-weight 1000"
+    ).stdout
+    expect report.contains("Least support  86.363% (required 75%)\nGreatest load  13.75 (crush")
+    expect report.contains("""
+      carton  layer    x    y    z  size x  size y  support %    load
+           1      1   45   50  144     330     450        100   13.75
+           2      1   45  500  144     330     450        100   13.75
+           3      1  375   50  144     330     450        100  12.955
+           4      1  375  500  144     330     450        100  12.955
+           5      1  705    5  144     450     330        100  10.795
+           6      1  705  335  144     450     330        100    12.5
+           7      1  705  665  144     450     330        100  10.795
+           8      2   45    5  844     450     330     86.363       0
+           9      2   45  335  844     450     330        100       0
+      """)
+  })
+}
+
+test "the count is the better one whichever side is given first" with scenarios {
+  deck_job = "--carton 490x200x190 --weight 6 --crush 80 --overhang 50"
+  carton_job = "--weight 13 --crush 25 --pallet 1200x1000"
+  (job, count) = each(
+    ("{deck_job} --pallet 1200x800", 87),
+    ("{deck_job} --pallet 800x1200", 87),
+    ("{carton_job} --carton 470x200x380", 34),
+    ("{carton_job} --carton 200x470x380", 34),
+  )
+  with_tool(() => {
+    ran = run_command("{job} --max-height 1600 --max-weight 1000")
+    expect ran.stdout.cut(' ').0 == "{count}"
+  })
+}
+
+test "cartons that are too small to draw are still listed" with scenarios {
+  with_tool(() => {
+    ran = run_command("{two_columns} --carton 20x20x900")
+    expect ran.stdout.contains("Layer 1: 13 cartons, too small to draw\n")
+    expect ran.stdout.lines().count(line => line.contains("  20      20  ")) == 13
+  })
+}
+
+test "a thousand cartons are counted without a separator" with scenarios {
+  with_tool(() => {
+    ran = run_command(
+      "--carton 10x10x1 --weight 1 --crush 1000 --pallet 10x10 --max-height 1000 --max-weight 1000"
+    )
+    expect ran.stdout.lines()[0] == "1000 cartons in 1000 layers (the best plain grid holds 1000)"
+  })
+}
+
+type Thousands = Int where 1000 <= it <= 3000
+
+test "every number in a large load's report is in plain digits" (many: Thousands) with scenarios {
+  set_time_limit(120s)
+  (per_layer, layers) = each((Int(many), 1), (1, Int(many)))
+  with_tool(() => {
+    text = run_command(
+      "--carton 1x1x1 --weight 1 --crush 5000 --pallet {per_layer}x1 --max-height {layers} "
+        + "--max-weight 5000"
+    ).stdout
+    expect text.starts_with(
+      "{many} cartons in {model.amount(layers, "layer")} (the best plain grid holds {many})\n"
+    )
+    heading = if layers == 1 { "Layer 1" } else { "Layers 1-{layers}" }
+    expect text.contains("\n{heading}: {model.amount(per_layer, "carton")}")
+    expect text.replace(", too small to draw", "").count(",") == 0
+  })
+}
