@@ -4,7 +4,7 @@ import server/scenarios { CommandResult, run_command }
 import ../main { two_columns, with_tool }
 import ../model { decimal }
 import ../summary { Summary }
-import ./expected_json { rows_json }
+import ./expected_json { cartons_json }
 
 test "centering counts the cartons of every layer" with scenarios {
   with_tool(() => {
@@ -16,10 +16,10 @@ test "centering counts the cartons of every layer" with scenarios {
         stdout: `{"count":3,"plain_grid_count":3,"layer_counts":[2,1],`
           + `"height":400.000,"weight":30.000,"moved_x":66.667,"moved_y":0.000,`
           + `"off_center_x":0.000,"off_center_y":0.000,`
-          + rows_json([
-            "1 166.667 150 0 400 400 10",
-            "1 566.667 150 0 400 400 0",
-            "2 166.667 150 200 400 400 0",
+          + cartons_json([
+            "1 166.667 150 0 400 400 100 10",
+            "1 566.667 150 0 400 400 100 0",
+            "2 166.667 150 200 400 400 100 0",
           ]),
       }
   })
@@ -35,10 +35,10 @@ test "the pallet's own weight plays no part in centering" with scenarios {
         stdout: `{"count":3,"plain_grid_count":3,"layer_counts":[3],`
           + `"height":444.000,"weight":55.000,"moved_x":50.000,"moved_y":33.333,`
           + `"off_center_x":0.000,"off_center_y":0.000,`
-          + rows_json([
-            "1 350 333.333 144 300 200 0",
-            "1 350 533.333 144 300 200 0",
-            "1 650 333.333 144 300 200 0",
+          + cartons_json([
+            "1 350 333.333 144 300 200 100 0",
+            "1 350 533.333 144 300 200 100 0",
+            "1 650 333.333 144 300 200 100 0",
           ]),
       }
   })
@@ -54,36 +54,36 @@ test "a lopsided load of 29 is centered" with scenarios {
         stdout: `{"count":29,"plain_grid_count":24,"layer_counts":[7,7,7,7,1],`
           + `"height":865.000,"weight":493.000,"moved_x":-55.103,"moved_y":4.483,`
           + `"off_center_x":0.000,"off_center_y":0.000,`
-          + rows_json([
-            "1 1.897 197.983 0 260 413 51",
-            "1 261.897 14.483 0 413 260 55.25",
-            "1 261.897 274.483 0 413 260 55.25",
-            "1 261.897 534.483 0 413 260 51",
-            "1 674.897 14.483 0 413 260 55.25",
-            "1 674.897 274.483 0 413 260 55.25",
-            "1 674.897 534.483 0 413 260 51",
-            "2 1.897 197.983 173 260 413 34",
-            "2 261.897 14.483 173 413 260 38.25",
-            "2 261.897 274.483 173 413 260 38.25",
-            "2 261.897 534.483 173 413 260 34",
-            "2 674.897 14.483 173 413 260 38.25",
-            "2 674.897 274.483 173 413 260 38.25",
-            "2 674.897 534.483 173 413 260 34",
-            "3 1.897 197.983 346 260 413 17",
-            "3 261.897 14.483 346 413 260 21.25",
-            "3 261.897 274.483 346 413 260 21.25",
-            "3 261.897 534.483 346 413 260 17",
-            "3 674.897 14.483 346 413 260 21.25",
-            "3 674.897 274.483 346 413 260 21.25",
-            "3 674.897 534.483 346 413 260 17",
-            "4 1.897 197.983 519 260 413 0",
-            "4 261.897 14.483 519 413 260 4.25",
-            "4 261.897 274.483 519 413 260 4.25",
-            "4 261.897 534.483 519 413 260 0",
-            "4 674.897 14.483 519 413 260 4.25",
-            "4 674.897 274.483 519 413 260 4.25",
-            "4 674.897 534.483 519 413 260 0",
-            "5 468.397 144.483 692 413 260 0",
+          + cartons_json([
+            "1 1.897 197.983 0 260 413 100 51",
+            "1 261.897 14.483 0 413 260 100 55.25",
+            "1 261.897 274.483 0 413 260 100 55.25",
+            "1 261.897 534.483 0 413 260 100 51",
+            "1 674.897 14.483 0 413 260 100 55.25",
+            "1 674.897 274.483 0 413 260 100 55.25",
+            "1 674.897 534.483 0 413 260 100 51",
+            "2 1.897 197.983 173 260 413 100 34",
+            "2 261.897 14.483 173 413 260 100 38.25",
+            "2 261.897 274.483 173 413 260 100 38.25",
+            "2 261.897 534.483 173 413 260 100 34",
+            "2 674.897 14.483 173 413 260 100 38.25",
+            "2 674.897 274.483 173 413 260 100 38.25",
+            "2 674.897 534.483 173 413 260 100 34",
+            "3 1.897 197.983 346 260 413 100 17",
+            "3 261.897 14.483 346 413 260 100 21.25",
+            "3 261.897 274.483 346 413 260 100 21.25",
+            "3 261.897 534.483 346 413 260 100 17",
+            "3 674.897 14.483 346 413 260 100 21.25",
+            "3 674.897 274.483 346 413 260 100 21.25",
+            "3 674.897 534.483 346 413 260 100 17",
+            "4 1.897 197.983 519 260 413 100 0",
+            "4 261.897 14.483 519 413 260 100 4.25",
+            "4 261.897 274.483 519 413 260 100 4.25",
+            "4 261.897 534.483 519 413 260 100 0",
+            "4 674.897 14.483 519 413 260 100 4.25",
+            "4 674.897 274.483 519 413 260 100 4.25",
+            "4 674.897 534.483 519 413 260 100 0",
+            "5 468.397 144.483 692 413 260 100 0",
           ]),
       }
   })
@@ -96,14 +96,14 @@ test "centering counts a carton on its side" with scenarios {
         + "--max-height 500 --max-weight 40 --center --json"
     )
       == CommandResult {
-        stdout: `{"count":4,"plain_grid_count":4,"upright_count":3,"layer_counts":[3,1],"layer_ways":["upright","side"],`
-          + `"height":500.000,"weight":40.000,"moved_x":0.000,"moved_y":37.500,`
-          + `"off_center_x":0.000,"off_center_y":0.000,`
-          + rows_json([
-            "1 100 87.5 0 800 200 300 6.667",
-            "1 100 287.5 0 800 200 300 3.333",
-            "1 100 487.5 0 800 200 300 0",
-            "2 100 87.5 300 800 300 200 0",
+        stdout: `{"count":4,"plain_grid_count":4,"upright_count":3,"layer_counts":[3,1],`
+          + `"layer_ways":["upright","side"],"height":500.000,"weight":40.000,`
+          + `"moved_x":0.000,"moved_y":37.500,"off_center_x":0.000,"off_center_y":0.000,`
+          + cartons_json([
+            "1 100 87.5 0 800 200 300 100 6.667",
+            "1 100 287.5 0 800 200 300 100 3.333",
+            "1 100 487.5 0 800 200 300 100 0",
+            "2 100 87.5 300 800 300 200 100 0",
           ]),
       }
   })
@@ -119,7 +119,7 @@ test "a slide of half a thousandth is no slide" with scenarios {
         stdout: `{"count":1,"plain_grid_count":1,"layer_counts":[1],`
           + `"height":1.000,"weight":1.000,"moved_x":0.000,"moved_y":0.000,`
           + `"off_center_x":0.000,"off_center_y":0.000,`
-          + rows_json(["1 0 0.001 0 1 1 0"]),
+          + cartons_json(["1 0 0.001 0 1 1 100 0"]),
       }
   })
 }

@@ -15,10 +15,7 @@ test "a carton that only fits on its end has that way's limit" with scenarios {
       == CommandResult {
         stdout: `{"count":2,"plain_grid_count":2,"upright_count":0,"layer_counts":[1,1],`
           + `"layer_ways":["end","end"],"height":1100.000,"weight":27.000,`
-          + cartons_json([
-            ([1, 0, 0, 100, 200, 300, 500], "10.000"),
-            ([2, 0, 0, 600, 200, 300, 500], "0.000"),
-          ]),
+          + cartons_json(["1 0 0 100 200 300 500 100 10", "2 0 0 600 200 300 500 100 0"]),
       }
   })
 }
@@ -33,12 +30,12 @@ test "cartons stay upright if laying them down gains nothing" with scenarios {
         stdout: `{"count":6,"plain_grid_count":6,"upright_count":6,"layer_counts":[2,2,2],`
           + `"layer_ways":["upright","upright","upright"],"height":600.000,"weight":60.000,`
           + cartons_json([
-            ([1, 0, 0, 0, 500, 300, 200], "20.000"),
-            ([1, 0, 300, 0, 500, 300, 200], "20.000"),
-            ([2, 0, 0, 200, 500, 300, 200], "10.000"),
-            ([2, 0, 300, 200, 500, 300, 200], "10.000"),
-            ([3, 0, 0, 400, 500, 300, 200], "0.000"),
-            ([3, 0, 300, 400, 500, 300, 200], "0.000"),
+            "1 0 0 0 500 300 200 100 20",
+            "1 0 300 0 500 300 200 100 20",
+            "2 0 0 200 500 300 200 100 10",
+            "2 0 300 200 500 300 200 100 10",
+            "3 0 0 400 500 300 200 100 0",
+            "3 0 300 400 500 300 200 100 0",
           ]),
       }
   })
@@ -77,11 +74,11 @@ test "a limit of 0 allows a way, with nothing on top" with scenarios {
         stdout: `{"count":5,"plain_grid_count":3,"upright_count":3,"layer_counts":[3,2],`
           + `"layer_ways":["upright","side"],"height":500.000,"weight":50.000,`
           + cartons_json([
-            ([1, 0, 0, 0, 500, 200, 300], "6.667"),
-            ([1, 0, 200, 0, 500, 200, 300], "6.667"),
-            ([1, 0, 400, 0, 500, 200, 300], "6.667"),
-            ([2, 0, 0, 300, 500, 300, 200], "0.000"),
-            ([2, 0, 300, 300, 500, 300, 200], "0.000"),
+            "1 0 0 0 500 200 300 100 6.667",
+            "1 0 200 0 500 200 300 100 6.667",
+            "1 0 400 0 500 200 300 100 6.667",
+            "2 0 0 300 500 300 200 100 0",
+            "2 0 300 300 500 300 200 100 0",
           ]),
       }
   })
@@ -97,11 +94,11 @@ test "cartons that are stronger on their side go under upright ones" with scenar
         stdout: `{"count":5,"plain_grid_count":4,"upright_count":3,"layer_counts":[2,3],`
           + `"layer_ways":["side","upright"],"height":500.000,"weight":50.000,`
           + cartons_json([
-            ([1, 0, 0, 0, 300, 500, 200], "15.000"),
-            ([1, 300, 0, 0, 300, 500, 200], "15.000"),
-            ([2, 0, 0, 200, 200, 500, 300], "0.000"),
-            ([2, 200, 0, 200, 200, 500, 300], "0.000"),
-            ([2, 400, 0, 200, 200, 500, 300], "0.000"),
+            "1 0 0 0 300 500 200 100 15",
+            "1 300 0 0 300 500 200 100 15",
+            "2 0 0 200 200 500 300 100 0",
+            "2 200 0 200 200 500 300 100 0",
+            "2 400 0 200 200 500 300 100 0",
           ]),
       }
   })

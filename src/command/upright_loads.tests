@@ -2,6 +2,7 @@
 import server/scenarios { CommandResult, run_command }
 import ../main { two_columns, with_tool }
 import ../model
+import ./expected_json { cartons_json }
 
 test "reports the load and every carton's position" with scenarios {
   with_tool(() => {
@@ -39,33 +40,25 @@ test "reports the load and every carton's position" with scenarios {
 }
 
 test "prints JSON" with scenarios {
-  carton = `"y":0.000,"z":0.000,"size_x":400.000,"size_y":300.000,"support_percent":100.000`
   with_tool(() => {
     expect run_command("{two_columns} --max-weight 8 --json").stdout
       == `{"count":1,"plain_grid_count":1,"layer_counts":[1],"height":250.500,"weight":7.500,`
-        + `"cartons":[{"layer":1,"x":200.000,`
-        + carton
-        + `,"load":0.000}]}`
-        + "\n"
+        + cartons_json(["1 200 0 0 400 300 100 0"])
   })
 }
 
 test "a support of 0 or just over 1 is allowed, and x is along the deck's first side"
     with scenarios {
   (sides, size) = each(
-    ("--carton 400x300x200 --pallet 300x400 --support 1.001", `"size_x":300.000,"size_y":400.000`),
-    ("--carton 300x400x200 --pallet 400x300 --support 0", `"size_x":400.000,"size_y":300.000`),
+    ("--carton 400x300x200 --pallet 300x400 --support 1.001", "300 400"),
+    ("--carton 300x400x200 --pallet 400x300 --support 0", "400 300"),
   )
   with_tool(() => {
     expect run_command("{sides} --weight 5 --crush 5 --max-height 1000 --max-weight 100 --json")
       == CommandResult {
         stdout: `{"count":2,"plain_grid_count":2,"layer_counts":[1,1],"height":400.000,`
-          + `"weight":10.000,"cartons":[{"layer":1,"x":0.000,"y":0.000,"z":0.000,`
-          + size
-          + `,"support_percent":100.000,"load":5.000},{"layer":2,"x":0.000,"y":0.000,"z":200.000,`
-          + size
-          + `,"support_percent":100.000,"load":0.000}]}`
-          + "\n",
+          + `"weight":10.000,`
+          + cartons_json(["1 0 0 0 {size} 100 5", "2 0 0 200 {size} 100 0"]),
       }
   })
 }
