@@ -64,6 +64,71 @@ test "two blocks go under a grid that's another way up" with scenarios {
   })
 }
 
+// Only the second search finds this load.
+test "an upright pinwheel goes under five on their side" with scenarios {
+  with_tool(() => {
+    expect run_command(
+      "--carton 444x286x337 --weight 12 --crush 1000 --side-crush 48 --pallet 1165x1165 "
+        + "--max-height 1800 --max-weight 1000 --json"
+    )
+      == CommandResult {
+        stdout: `{"count":48,"plain_grid_count":40,"upright_count":40,"layer_counts":[8,8,8,8,8,8],`
+          + `"layer_ways":["upright","side","side","side","side","side"],`
+          + `"height":1767.000,"weight":576.000,`
+          + cartons_json([
+            "1 46.25 46.25 0 286 444 337 100 57.91",
+            "1 46.25 546.75 0 444 286 337 100 62.09",
+            "1 46.25 832.75 0 444 286 337 100 57.91",
+            "1 332.25 46.25 0 286 444 337 100 62.09",
+            "1 546.75 674.75 0 286 444 337 100 62.09",
+            "1 674.75 46.25 0 444 286 337 100 57.91",
+            "1 674.75 332.25 0 444 286 337 100 62.09",
+            "1 832.75 674.75 0 286 444 337 100 57.91",
+            "2 23.5 23.5 337 337 444 286 88.471 48",
+            "2 23.5 467.5 337 444 337 286 78.969 48",
+            "2 23.5 804.5 337 444 337 286 88.471 48",
+            "2 360.5 23.5 337 337 444 286 78.969 48",
+            "2 467.5 697.5 337 337 444 286 78.969 48",
+            "2 697.5 23.5 337 444 337 286 88.471 48",
+            "2 697.5 360.5 337 444 337 286 78.969 48",
+            "2 804.5 697.5 337 337 444 286 88.471 48",
+            "3 23.5 23.5 623 337 444 286 100 36",
+            "3 23.5 467.5 623 444 337 286 100 36",
+            "3 23.5 804.5 623 444 337 286 100 36",
+            "3 360.5 23.5 623 337 444 286 100 36",
+            "3 467.5 697.5 623 337 444 286 100 36",
+            "3 697.5 23.5 623 444 337 286 100 36",
+            "3 697.5 360.5 623 444 337 286 100 36",
+            "3 804.5 697.5 623 337 444 286 100 36",
+            "4 23.5 23.5 909 337 444 286 100 24",
+            "4 23.5 467.5 909 444 337 286 100 24",
+            "4 23.5 804.5 909 444 337 286 100 24",
+            "4 360.5 23.5 909 337 444 286 100 24",
+            "4 467.5 697.5 909 337 444 286 100 24",
+            "4 697.5 23.5 909 444 337 286 100 24",
+            "4 697.5 360.5 909 444 337 286 100 24",
+            "4 804.5 697.5 909 337 444 286 100 24",
+            "5 23.5 23.5 1195 337 444 286 100 12",
+            "5 23.5 467.5 1195 444 337 286 100 12",
+            "5 23.5 804.5 1195 444 337 286 100 12",
+            "5 360.5 23.5 1195 337 444 286 100 12",
+            "5 467.5 697.5 1195 337 444 286 100 12",
+            "5 697.5 23.5 1195 444 337 286 100 12",
+            "5 697.5 360.5 1195 444 337 286 100 12",
+            "5 804.5 697.5 1195 337 444 286 100 12",
+            "6 23.5 23.5 1481 337 444 286 100 0",
+            "6 23.5 467.5 1481 444 337 286 100 0",
+            "6 23.5 804.5 1481 444 337 286 100 0",
+            "6 360.5 23.5 1481 337 444 286 100 0",
+            "6 467.5 697.5 1481 337 444 286 100 0",
+            "6 697.5 23.5 1481 444 337 286 100 0",
+            "6 697.5 360.5 1481 444 337 286 100 0",
+            "6 804.5 697.5 1481 337 444 286 100 0",
+          ]),
+      }
+  })
+}
+
 test "a limit of 0 allows a way, with nothing on top" with scenarios {
   with_tool(() => {
     expect run_command(

@@ -24,6 +24,12 @@ test "refuses a value that's malformed or out of range, and names its option" wi
   })
 }
 
+test "a refusal prints no JSON" with scenarios {
+  with_tool(() => {
+    expect_refusal(run_command("{two_columns} --carton 400x300x250.0001 --json"), ["--carton"])
+  })
+}
+
 test "refuses a support that's given as a fraction" with scenarios {
   job = "--carton 410x390x390 --weight 15 --crush 110 --pallet 1200x800 --max-height 1600 "
     + "--max-weight 1000"
@@ -107,6 +113,7 @@ test "says why no carton fits" with scenarios {
   (change, reason) = each(
     ("--deck-height 901", "one carton is over the height limit"),
     ("--pallet-weight 93", "one carton is over the weight limit"),
+    ("--carton 400x300x250 --pallet-weight 92.501", "one carton is over the weight limit"),
     ("--pallet 399x300", "the deck is too small for one carton, with this overhang and support"),
   )
   with_tool(() => {

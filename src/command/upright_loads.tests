@@ -63,27 +63,33 @@ test "a support of 0 or just over 1 is allowed, and x is along the deck's first 
   })
 }
 
-// The upper layer is the lower one's mirror image. Its corner cartons have 45 of their 330 over a
-// gap, so they're 86.363% supported.
-test "the README's example has uneven support and loads" with scenarios {
+test "a partial top layer straddles columns that have strength to spare" with scenarios {
   with_tool(() => {
-    report = run_command(
-      "--carton 450x330x700 --weight 12.5 --crush 60 --pallet 1200x1000 --deck-height 144 "
-        + "--max-height 1600 --max-weight 1000"
-    ).stdout
-    expect report.contains("Least support  86.363% (required 75%)\nGreatest load  13.75 (crush")
-    expect report.contains("""
-      carton  layer    x    y    z  size x  size y  support %    load
-           1      1   45   50  144     330     450        100   13.75
-           2      1   45  500  144     330     450        100   13.75
-           3      1  375   50  144     330     450        100  12.955
-           4      1  375  500  144     330     450        100  12.955
-           5      1  705    5  144     450     330        100  10.795
-           6      1  705  335  144     450     330        100    12.5
-           7      1  705  665  144     450     330        100  10.795
-           8      2   45    5  844     450     330     86.363       0
-           9      2   45  335  844     450     330        100       0
-      """)
+    expect run_command(
+      "--carton 400x500x250 --weight 10 --crush 15 --pallet 1200x1000 --max-height 1000 "
+        + "--max-weight 1000 --json"
+    )
+      == CommandResult {
+        stdout: `{"count":15,"plain_grid_count":12,"layer_counts":[6,6,3],`
+          + `"height":750.000,"weight":150.000,`
+          + cartons_json([
+            "1 0 0 0 400 500 100 15",
+            "1 0 500 0 400 500 100 15",
+            "1 400 0 0 400 500 100 15",
+            "1 400 500 0 400 500 100 15",
+            "1 800 0 0 400 500 100 15",
+            "1 800 500 0 400 500 100 15",
+            "2 0 0 250 400 500 100 5",
+            "2 0 500 250 400 500 100 5",
+            "2 400 0 250 400 500 100 5",
+            "2 400 500 250 400 500 100 5",
+            "2 800 0 250 400 500 100 5",
+            "2 800 500 250 400 500 100 5",
+            "3 0 250 500 400 500 100 0",
+            "3 400 250 500 400 500 100 0",
+            "3 800 250 500 400 500 100 0",
+          ]),
+      }
   })
 }
 
