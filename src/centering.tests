@@ -113,12 +113,12 @@ test "a found load slides as the model says" (small: SmallJob, limits: SmallLimi
   check_job(small.with_ways(limits))
 }
 
-test "so does one with very large numbers" (small: SmallJob) {
+test "a load with very large numbers slides as the model says" (small: SmallJob) {
   set_time_limit(120s)
   check_job(small.magnified())
 }
 
-test "so does that of a real pallet" (real: RealJob) {
+test "a real pallet's load slides as the model says" (real: RealJob) {
   set_time_limit(120s)
   check_job(real.job())
 }

@@ -88,12 +88,12 @@ test "a found load's drawings show each carton in its place, and no other" (smal
   check_drawings(small.job())
 }
 
-test "so do those of a real pallet" (real: RealJob) {
+test "a real pallet's drawings show each carton in its place" (real: RealJob) {
   set_time_limit(120s)
   check_drawings(real.job())
 }
 
-test "so do those of cartons that may be laid down" (real: RealJob) {
+test "drawings show each carton in its place when some may be laid down" (real: RealJob) {
   set_time_limit(120s)
   check_drawings(real.with_ways())
 }

@@ -12,7 +12,9 @@ test "the best grid is valid, and as large as any that a model finds" (small: Sm
   check_best_grid(small.job())
 }
 
-test "so is the best grid on a real pallet" (real: RealJob) { check_best_grid(real.job()) }
+test "a real pallet's best grid is valid, and as large as the model's" (real: RealJob) {
+  check_best_grid(real.job())
+}
 
 test "a grid only uses as much of the overhang as its corners' support allows" {
   var job = Job { ..roomy_job(), overhang: 2 }

@@ -1,6 +1,6 @@
 import ./job { Carton }
 import ./model
-import ./samples { roomy_job, straight, turned }
+import ./samples { SmallJob, SmallLimits, roomy_job, straight, turned }
 
 test "cartons may touch but not overlap" {
   job = roomy_job()
@@ -109,40 +109,6 @@ test "shares that don't come out even are refused at exactly the crush limit, bu
   expect inspect_upright(job, layers).count() == 4
 }
 
-type Place = Int where -2 <= it <= 10
-data Drop { x: Place, y: Place, is_turned: Bool, starts_layer: Bool }
-
-// Keeps each carton that the model accepts, so that the stacks grow and stay near the limits.
-test "accepts just what the model does, with shares rounded up" (
-  small: samples.SmallJob,
-  drops: List<Drop>,
-) {
-  job = small.job()
-  var layers = List<Layer>()
-  for drop in drops {
-    (length, width) = if drop.is_turned {
-      (small.width, small.length)
-    } else {
-      (small.length, small.width)
-    }
-
-    var trial = layers
-    if drop.starts_layer or trial.is_empty() { trial.push([]) }
-    edit top = trial[trial.size - 1]
-    top.push(Rect { x: drop.x, y: drop.y, length, width })
-    is_accepted = (inspect_upright(job, trial).count() > 0) catch _ { false }
-    expect is_accepted
-      == (model.is_valid(job, trial)
-        and not model.crushes_when_rounded_up(
-          job,
-          trial,
-          trial.map(_ => Way.upright),
-          crush.parts_per_carton,
-        ))
-    if is_accepted { layers = trial }
-  }
-}
-
 // The roomy job's carton is 2 high on its side, and 4 on its end.
 const on_side = Rect { x: 0, y: 0, length: 4, width: 1 }
 const on_end = Rect { x: 0, y: 0, length: 2, width: 1 }
@@ -179,12 +145,12 @@ test "each layer has the height, the support and the crush limit of its own way"
   expect inspect(job, layers, ways) fails Fault.too_tall
 }
 
-test "accepts just what the model does when layers are different ways up" (
-  small: samples.SmallJob,
-  limits: samples.SmallLimits,
-  drops: List<(Drop, Way)>,
-) {
-  job = small.with_ways(limits)
+type Place = Int where -2 <= it <= 10
+data Drop { x: Place, y: Place, is_turned: Bool, starts_layer: Bool }
+
+// Keeps each carton that the model accepts, so that the stacks grow and stay near the limits. A
+// drop's way only counts if it starts a layer.
+fn check_drops(job: Job, drops: [(Drop, Way)], accepts: fn([Layer], [Way]) -> Bool) {
   var layers = List<Layer>(), ways = List<Way>()
   for (drop, way) in drops {
     var trial = layers, trial_ways = ways
@@ -197,7 +163,7 @@ test "accepts just what the model does when layers are different ways up" (
     var base = Rect { x: drop.x, y: drop.y, length: carton.length, width: carton.width }
     if drop.is_turned { swap(edit base.length, edit base.width) }
     trial[trial.size - 1].push(base)
-    is_accepted = (inspect(job, trial, trial_ways).count() > 0) catch _ { false }
+    is_accepted = accepts(trial, trial_ways)
     expect is_accepted
       == (model.is_valid_with_ways(job, trial, trial_ways)
         and not model.crushes_when_rounded_up(job, trial, trial_ways, crush.parts_per_carton))
@@ -206,4 +172,25 @@ test "accepts just what the model does when layers are different ways up" (
       ways = trial_ways
     }
   }
+}
+
+test "accepts just what the model does, with shares rounded up" (
+  small: SmallJob,
+  drops: List<Drop>,
+) {
+  job = small.job()
+  check_drops(job, drops.map(drop => (drop, Way.upright)), (layers, _) => {
+    (inspect_upright(job, copy layers).count() > 0) catch _ { false }
+  })
+}
+
+test "accepts just what the model does when layers are different ways up" (
+  small: SmallJob,
+  limits: SmallLimits,
+  drops: List<(Drop, Way)>,
+) {
+  job = small.with_ways(limits)
+  check_drops(job, drops, (layers, ways) => {
+    (inspect(job, copy layers, copy ways).count() > 0) catch _ { false }
+  })
 }

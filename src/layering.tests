@@ -1,18 +1,6 @@
-import ./job { Carton, Pallet }
+import ./job { Pallet }
 import ./model
-import ./samples { SmallJob, SmallLimits }
-
-fn layer_counts(load: Load) -> List<Int> { load.layers.map(layer => Int(layer.size)) }
-
-// In mm and kg, with room for four upright layers.
-fn job_for(length: job.Length, width: job.Length, crush_limit: job.Allowance) -> Job {
-  Job {
-    carton: Carton { length, width, height: 250, weight: 10, crush_limit },
-    pallet: Pallet { length: 1200, width: 1000, height_limit: 1000, weight_limit: 5000 },
-    overhang: 0,
-    min_support: 75_000,
-  }
-}
+import ./samples { SmallJob, SmallLimits, four_layer_job, layer_counts }
 
 fn upright_counts(job: Job, least: Int = 1) -> List<Int> {
   layer_counts(best_load(job, :upright, :upright, least))
@@ -35,29 +23,29 @@ test "a load is valid, and has the lower way under the upper" (
 }
 
 test "the load is empty if it can't hold the least that's asked for" {
-  expect upright_counts(job_for(400, 300, 100), 40) == [10, 10, 10, 10]
-  expect upright_counts(job_for(400, 300, 100), 41) == []
+  expect upright_counts(four_layer_job(400, 300), 40) == [10, 10, 10, 10]
+  expect upright_counts(four_layer_job(400, 300), 41) == []
 }
 
 test "the top layer stops at the weight limit" {
-  var job = job_for(400, 300, 100)
+  var job = four_layer_job(400, 300)
   job.pallet.weight_limit = 259
   expect upright_counts(job) == [10, 10, 5]
 }
 
 // Six columns of two can each take half a carton more.
 test "a partial layer uses the strength that's left" {
-  expect upright_counts(job_for(400, 500, 15)) == [6, 6, 3]
+  expect upright_counts(four_layer_job(400, 500, 15)) == [6, 6, 3]
 }
 
 test "each layer may be wider than the one below" {
-  var job = Job { ..job_for(300, 300, 100), overhang: 200, min_support: 50_000 }
+  var job = Job { ..four_layer_job(300, 300), overhang: 200, min_support: 50_000 }
   job.pallet = Pallet { ..job.pallet, length: 500, width: 300, height_limit: 750 }
   expect upright_counts(job) == [2, 4, 6]
 }
 
 test "a stack of very many layers is left to the first search" {
-  var job = job_for(400, 300, 1_000_000)
+  var job = four_layer_job(400, 300, 1_000_000)
   job.pallet = Pallet { ..job.pallet, height_limit: 250 * 200, weight_limit: 1_000_000 }
   expect upright_counts(job, 2000).size == 200
   job.pallet.height_limit += 250

@@ -1,5 +1,5 @@
 import ./model
-import ./samples { RealJob, SmallJob, SmallLimits }
+import ./samples { RealJob, SmallJob, SmallLimits, with_sides_swapped }
 
 fn checked_load(job: Job) -> Load {
   Answer { load, upright_count, .. } = best_answer(job)
@@ -42,10 +42,7 @@ test "allowing one more way never loses a carton" (real: RealJob) {
 test "the order of the sides changes no count, ways or overhang" (real: RealJob) {
   set_time_limit(120s)
   var figures = Set<(Int, List<Way>, Int)>()
-  for (swaps_deck, swaps_carton) in [(false, false), (false, true), (true, false), (true, true)] {
-    var given = real.with_ways()
-    if swaps_deck { swap(edit given.pallet.length, edit given.pallet.width) }
-    if swaps_carton { swap(edit given.carton.length, edit given.carton.width) }
+  for given in with_sides_swapped(real.with_ways()) {
     load = best_answer(given).load
     expect model.is_valid_with_ways(given, load.layers, load.ways)
     figures.add((load.count(), load.ways, model.most_overhang(given, load.layers)))

@@ -1,4 +1,5 @@
 import ./job { Carton, Pallet }
+import ./samples { layer_counts }
 
 // A layer has three cartons upright and 300 high, or two on their side and 200 high.
 fn job_for(crush_limit: job.Allowance, side_crush_limit: job.Allowance) -> Job {
@@ -16,8 +17,6 @@ fn job_for(crush_limit: job.Allowance, side_crush_limit: job.Allowance) -> Job {
     min_support: 75_000,
   }
 }
-
-fn layer_counts(load: Load) -> List<Int> { load.layers.map(layer => Int(layer.size)) }
 
 test "the upper layer is partial if a whole one would crush the lower" {
   expect layer_counts(best_load(job_for(0, 15), :side, :upright, 0)) == [2, 3]

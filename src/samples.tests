@@ -1,7 +1,8 @@
-// Jobs and cartons for the tests of several modules.
+// Jobs, cartons and helpers for the tests of several modules.
 import random
 import ./geometry { Rect }
-import ./job { Carton, Job, Pallet }
+import ./inspection { Load }
+import ./job { Allowance, Carton, Job, Length, Pallet }
 
 // Cartons of 4 by 2 by 1 that weigh 10, on a deck of 12 by 6, with limits that are far away.
 pub fn roomy_job() -> Job {
@@ -15,6 +16,29 @@ pub fn roomy_job() -> Job {
 
 pub fn straight(x: Int, y: Int) -> Rect { Rect { x, y, length: 4, width: 2 } }
 pub fn turned(x: Int, y: Int) -> Rect { Rect { x, y, length: 2, width: 4 } }
+
+// In mm and kg, on a deck of 1200 by 1000 with room for four upright layers.
+pub fn four_layer_job(length: Length, width: Length, crush_limit: Allowance = 100) -> Job {
+  Job {
+    carton: Carton { length, width, height: 250, weight: 10, crush_limit },
+    pallet: Pallet { length: 1200, width: 1000, height_limit: 1000, weight_limit: 5000 },
+    overhang: 0,
+    min_support: 75_000,
+  }
+}
+
+// Returns the job with either side of the deck first, and either side of the carton's base. It
+// doesn't use `Job.in_each_order`, which is part of what the tests judge.
+pub fn with_sides_swapped(job: Job) -> List<Job> {
+  [(false, false), (false, true), (true, false), (true, true)].map(((swaps_deck, swaps_carton)) => {
+    var given = job
+    if swaps_deck { swap(edit given.pallet.length, edit given.pallet.width) }
+    if swaps_carton { swap(edit given.carton.length, edit given.carton.width) }
+    given
+  })
+}
+
+pub fn layer_counts(load: Load) -> List<Int> { load.layers.map(layer => Int(layer.size)) }
 
 type Side = Int where 2 <= it <= 9
 type DeckSide = Int where 1 <= it <= 22
