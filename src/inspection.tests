@@ -159,7 +159,7 @@ fn check_drops(job: Job, drops: [(Drop, Way)], accepts: fn([Layer], [Way]) -> Bo
       trial_ways.push(way)
     }
 
-    carton = (model.tipped(job, trial_ways[trial.size - 1]) else job).carton
+    carton = (model.retyped(job, trial_ways[trial.size - 1]) else job).carton
     var base = Rect { x: drop.x, y: drop.y, length: carton.length, width: carton.width }
     if drop.is_turned { swap(edit base.length, edit base.width) }
     trial[trial.size - 1].push(base)

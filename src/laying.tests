@@ -5,7 +5,7 @@ fn checked_load(job: Job) -> Load {
   Answer { load, upright_count, .. } = best_answer(job)
   expect model.is_valid_with_ways(job, load.layers, load.ways)
   for way in Way.all {
-    retyped = model.tipped(job, way) else continue
+    retyped = model.retyped(job, way) else continue
     alone = search.best_load(retyped)
     expect load.count() >= alone.count()
     if way == :upright {

@@ -38,7 +38,7 @@ fn shared_area(a: Rect, b: Rect) -> Int {
 }
 
 // Returns the job as its owner would retype it for this way up, or none if that isn't allowed.
-pub fn tipped(job: Job, way: Way) -> Job? {
+pub fn retyped(job: Job, way: Way) -> Job? {
   var carton = job.carton
   if way != :upright {
     carton.crush_limit = try if way == :side {
@@ -60,7 +60,7 @@ pub fn tipped(job: Job, way: Way) -> Job? {
 }
 
 pub fn layer_jobs(job: Job, ways: [Way]) -> List<Job> {
-  ways.map(way => tipped(job, way) else panic("{way} isn't allowed"))
+  ways.map(way => retyped(job, way) else panic("{way} isn't allowed"))
 }
 
 fn is_placed_well(job: Job, layer: [Rect], below: [Rect], base: Rect) -> Bool {
@@ -242,7 +242,7 @@ pub fn is_valid(job: Job, layers: [Layer]) -> Bool {
 
 pub fn is_valid_with_ways(job: Job, layers: [Layer], ways: [Way]) -> Bool {
   if layers.is_empty() { return true }
-  if ways.any(way => tipped(job, way) is none) { return false }
+  if ways.any(way => retyped(job, way) is none) { return false }
   jobs = layer_jobs(job, ways)
   pallet = job.pallet
   if pallet.deck_height + jobs.sum(own => own.carton.height) > pallet.height_limit { return false }

@@ -192,7 +192,7 @@ pub fn check_output(job: Job, centers: Bool = false) {
       return
     }
 
-    jobs = Way.all.filter_map(way => model.tipped(job, way))
+    jobs = Way.all.filter_map(way => model.retyped(job, way))
     grid_count = jobs.map(own => model.best_grid_count(own)).sorted().reversed()[0]
     expect ran.exit_code == if grid_count == 0 { 1 } else { 0 }
     expect reported.exit_code == ran.exit_code
