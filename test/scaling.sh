@@ -6,12 +6,17 @@ set -eu
 
 slow_jobs=0
 
-expect_quick() {
-  if ! (ulimit -t 30; "$PROGRAM" --weight 1 --max-weight 300000 --json "$@" > /dev/null); then
-    echo "$*: failed, or took over 30 seconds of processor time"
+# Takes the seconds of processor time that a job may use, and then its options.
+expect_within() {
+  seconds=$1
+  shift
+  if ! (ulimit -t "$seconds"; "$PROGRAM" "$@" > /dev/null); then
+    echo "$*: failed, or took over $seconds seconds of processor time"
     slow_jobs=$((slow_jobs + 1))
   fi
 }
+
+expect_quick() { expect_within 30 --weight 1 --max-weight 300000 --json "$@"; }
 
 # Tens of thousands of layers, which end at the height limit or at the crush limit.
 for shape in "300x300x0.05 --pallet 500x300 --support 50" \
@@ -29,30 +34,18 @@ for shape in "1x1 400x375" "1x1 2x75000" "1x1 75000x2" \
   expect_quick --carton "$1x100" --pallet "$2" --max-height 200 --crush 1
 done
 
+ordinary="--weight 6 --crush 21 --max-height 1900 --max-weight 1300 --overhang 50 --support 60"
+
 # An ordinary job has two seconds, for all four orders of its sides together.
 for carton in 490x200x190 470x200x380 270x160x290 299x235x184 510x150x280; do
   for pallet in 1200x800 1000x1200 1219x1016; do
-    (
-      ulimit -t 2
-      "$PROGRAM" --carton $carton --pallet $pallet --weight 6 --crush 21 --max-height 1900 \
-        --max-weight 1300 --overhang 50 --support 60 > /dev/null
-    ) || {
-      echo "$carton on $pallet: failed, or took over 2 seconds of processor time"
-      slow_jobs=$((slow_jobs + 1))
-    }
+    expect_within 2 --carton $carton --pallet $pallet $ordinary
   done
 done
 
 # With every way allowed, it has ten.
 for carton in 490x200x190 270x160x290 299x235x184; do
-  (
-    ulimit -t 10
-    "$PROGRAM" --carton $carton --pallet 1219x1016 --weight 6 --crush 21 --side-crush 27 \
-      --end-crush 15 --max-height 1900 --max-weight 1300 --overhang 50 --support 60 > /dev/null
-  ) || {
-    echo "$carton in every way: failed, or took over 10 seconds of processor time"
-    slow_jobs=$((slow_jobs + 1))
-  }
+  expect_within 10 --carton $carton --pallet 1219x1016 --side-crush 27 --end-crush 15 $ordinary
 done
 
 [ $slow_jobs = 0 ]

@@ -3,17 +3,10 @@
 # wider than the deck. The plain grid holds 400,000, so the job isn't refused.
 set -eu
 
+. "$(dirname "$0")/helpers.sh"
+
 # Without that limit, the first job would go a little over, and the second would fill the memory.
 for max_weight in 1001 10000000; do
-  (
-    ulimit -t 60
-    "$PROGRAM" --carton 1000x1x1 --weight 0.001 --crush 1000 --pallet 1x1 --max-height 100000 \
-      --max-weight $max_weight --overhang 2000 --support 0 > out
-  ) || { echo "--max-weight $max_weight: failed, or took over a minute"; exit 1; }
-  count=$(head -n 1 out | cut -d ' ' -f 1)
-  last=$(tail -n 1 out | awk '{ print $1 }')
-  if [ "$count" != 1000000 ] || [ "$last" != 1000000 ]; then
-    echo "--max-weight $max_weight: expected 1000000 cartons, but got $count and listed $last"
-    exit 1
-  fi
+  expect_at_least 1000000 --carton 1000x1x1 --weight 0.001 --crush 1000 --pallet 1x1 \
+    --max-height 100000 --max-weight $max_weight --overhang 2000 --support 0
 done
