@@ -26,7 +26,6 @@ pub type Load {
 }
   claim @ways.size == @layers.size and every way in @ways { rules.is_allowed(@job, way) }
   claim rules.is_within_limits(@job, @layers, rules.height_of(@job, @ways))
-  claim rules.total_cartons(@layers) <= 1_000_000
   claim every layer in @layers { layer.size > 0 }  // An empty one would add to the printed height.
   claim every level in 0..@layers.size {
     rules.is_sound_layer(rules.retyped(@job, @ways[level]), @layers, level)

@@ -52,10 +52,10 @@ pub fn best_answer(job: Job) -> Answer {
     if laid.count() > upright_count { best = laid }
     proof grids_of_each_way_turn(job.with_long_sides_first(), job, rules.total_cartons(best.layers))
   } else {
-    proof weight_limits_each_grid(job, upright_count)
+    proof full_load_matches_laid_grids(job, upright_count)
   }
 
-  prove beats_laid_grids(job, rules.total_cartons(best.layers))
+  prove matches_laid_grids(job, rules.total_cartons(best.layers))
   prove rules.matches_grids_in_any_way(job, rules.total_cartons(best.layers))
 
   Answer { load: search.suited_to(job, best), upright_count }
@@ -149,7 +149,7 @@ type Finding { trial: Trial, load: Load, rank: Rank, is_first: Bool }
 
 fn best_laid(job: Job, upright_count: Int) -> Finding {
   claim result.trial.is_for(job)
-  claim beats_laid_grids(job, result.rank.count)
+  claim matches_laid_grids(job, result.rank.count)
   claim result.trial.run(upright_count) returns _
     and result.trial.run(upright_count).rank == result.rank
   claim every trial in trials(job, false) {

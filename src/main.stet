@@ -19,8 +19,8 @@ fn main() -> u8 {
   // No load is planned for a support that could be a fraction, which is one of at most 1%.
   claim before laying.best_answer(job) { job.min_support == 0 or job.min_support > 1000 }
 
-  // Nor is one planned if any valid plain grid holds over a million cartons.
-  claim before laying.best_answer(job) { rules.is_no_fewer_in_any_way(job, 1_000_000) }
+  // Nor is one planned if any valid plain grid holds more than a load may.
+  claim before laying.best_answer(job) { rules.is_no_fewer_in_any_way(job, rules.carton_limit) }
 
   // A job that's refused prints no load, and says why.
   claim if result == 1 or result == 2 {

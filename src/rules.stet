@@ -3,6 +3,10 @@
 import ./geometry { Layer, Offset, Rect }
 import ./job { Carton, Job, Pallet, Way }
 
+// No load holds more cartons than this. It's kept apart from the code's `job.max_cartons`, so that
+// a slip in that one is caught.
+pub const carton_limit = 1_000_000
+
 pub spec fn is_allowed(job: Job, way: Way) -> Bool {
   match way {
     :upright => true
@@ -143,7 +147,7 @@ pub spec fn is_within_limits(job: Job, layers: [Layer], height: Int) -> Bool {
   count = total_cartons(layers)
   (layers.size == 0 or pallet.deck_height + height <= pallet.height_limit)
     and (count == 0 or pallet.weight + count * job.carton.weight <= pallet.weight_limit)
-    and count <= 1_000_000
+    and count <= carton_limit
 }
 
 // Returns the load on the carton `base` at `level`, if each carton weighs `pieces` pieces that
@@ -394,12 +398,12 @@ pub spec fn is_no_fewer_in_any_way(job: Job, count: Int) -> Bool {
   }
 }
 
-// A load stops at a million cartons, so it can't match a grid that holds more. The command refuses
-// a job that has one.
+// Says that `count` is no fewer than any valid plain grid holds, up to the limit. A load stops
+// there, so it can't match a grid that holds more. The command refuses a job that has one.
 pub spec fn matches_grids(job: Job, count: Int) -> Bool {
-  count >= 1_000_000 or is_no_fewer_than_any_grid(job, count)
+  count >= carton_limit or is_no_fewer_than_any_grid(job, count)
 }
 
 pub spec fn matches_grids_in_any_way(job: Job, count: Int) -> Bool {
-  count >= 1_000_000 or is_no_fewer_in_any_way(job, count)
+  count >= carton_limit or is_no_fewer_in_any_way(job, count)
 }

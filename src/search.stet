@@ -116,7 +116,7 @@ fn best_search(job: Job) -> Search {
   var searches = parallel.filled_by(orders.size, at => Search.run(orders[at]))
   winner = searches.find_max_by(search => search.best_merit) else panic("a job has an order")
 
-  // The search for the job as it was given beats its plain grids, so the winner does too.
+  // The search for the job as it was given matches its plain grids, so the winner does too.
   prove searches[0].job == job and searches[0].best_merit.count <= searches[winner].best_merit.count
   searches.remove(winner)
 }

@@ -10,7 +10,7 @@ import ./rules
 // no taller than a column may be, since more full layers than that would crush the bottom one.
 pub fn pile(job: Job, next: fn([Layer]) -> Layer) -> List<Layer> {
   // A stack takes memory before it's inspected, so it has to keep to the limit too.
-  claim rules.total_cartons(result) <= 1_000_000
+  claim rules.total_cartons(result) <= rules.carton_limit
 
   var layers = List<Layer>(), left: Int = job.most_cartons()
   while layers.size < grid.column_height(job) and left > 0 {

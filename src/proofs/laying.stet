@@ -1,11 +1,11 @@
 // Shows that the answer holds no fewer than any plain grid of cartons that are laid down.
 part of laying
 
-spec fn beats_laid_grids(job: Job, count: Int) -> Bool {
-  beats_grids(job, :side, count) and beats_grids(job, :end, count)
+spec fn matches_laid_grids(job: Job, count: Int) -> Bool {
+  matches_grids_of_way(job, :side, count) and matches_grids_of_way(job, :end, count)
 }
 
-spec fn beats_grids(job: Job, way: Way, count: Int) -> Bool {
+spec fn matches_grids_of_way(job: Job, way: Way, count: Int) -> Bool {
   not rules.is_allowed(job, way) or rules.matches_grids(rules.retyped(job, way), count)
 }
 
@@ -35,15 +35,15 @@ proof fn grids_turn(a: Job, b: Job, count: Int) {
   claim rules.matches_grids(b, count)
 
   prove every plain: rules.PlainGrid {
-    if rules.is_valid_grid(b, plain) { count >= min(plain.count, 1_000_000) }
+    if rules.is_valid_grid(b, plain) { count >= min(plain.count, rules.carton_limit) }
   } by {
     if rules.is_valid_grid(b, plain) { grid_turns(a, b, plain) }
   }
 }
 
 proof fn grids_of_each_way_turn(a: Job, b: Job, count: Int) {
-  require rules.is_same_job(a, b), beats_laid_grids(a, count)
-  claim beats_laid_grids(b, count)
+  require rules.is_same_job(a, b), matches_laid_grids(a, count)
+  claim matches_laid_grids(b, count)
 
   if rules.is_allowed(a, :side) {
     grids_turn(rules.retyped(a, :side), rules.retyped(b, :side), count)
@@ -55,6 +55,7 @@ proof fn grids_of_each_way_turn(a: Job, b: Job, count: Int) {
   }
 }
 
-proof fn weight_limits_each_grid(job: Job, count: Int) {
-  claim if count >= job.most_cartons() { beats_laid_grids(job, count) }
+// A load that's at the weight limit or the carton limit leaves no grid anything to gain.
+proof fn full_load_matches_laid_grids(job: Job, count: Int) {
+  claim if count >= job.most_cartons() { matches_laid_grids(job, count) }
 }
