@@ -26,12 +26,9 @@ pub data Entry { layer: Layer, outline: Rect }
 pub data Catalog { bottoms: List<Entry> = [], uppers: List<Entry> = [] }
 
 pub fn Catalog.new(job: Job) -> Catalog {
+  if patterns.layer_room(job) > max_room { return Catalog {} }
   Job { carton, pallet, .. } = job
   extra = 2 * patterns.reach(job)
-  if (pallet.length + extra) * (pallet.width + extra) / carton.base_area() > max_room {
-    return Catalog {}
-  }
-
   lengths = snug_spans(carton, pallet.length, extra)
   widths = snug_spans(carton, pallet.width, extra)
   if lengths.is_empty() or widths.is_empty() { return Catalog {} }

@@ -39,7 +39,7 @@ test "a load with room goes all the way to the middle" {
 }
 
 // Squares of 100 on a deck of 1000 by 1000.
-fn squares_job(overhang: job.Margin, min_support: job.Share) -> Job {
+fn squares_job(overhang: job.Margin, min_support: job.SupportShare) -> Job {
   var squares = Job { ..roomy_job(), overhang, min_support }
   squares.carton.length = 100
   squares.carton.width = 100

@@ -8,6 +8,9 @@ import ./rules
 // It's quicker to look at this many cartons than to divide them further.
 const max_undivided = 16
 
+// The carton at `at` in a layer supports this much of a base.
+pub data Contact { at: Size, area: Int }
+
 // The cartons in `first..end` of a layer, with a rectangle around them all.
 type Cluster { first: Size, end: Size, bounds: Rect, halves: List<Cluster> }
 

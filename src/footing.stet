@@ -1,6 +1,7 @@
 // The top of a stack that's being built, with what it takes to add a layer without looking at the
 // layers below. It only follows weight down to the layers that it's told to watch, and it uses
 // floats, so a stack that it accepts still has to be inspected.
+import ./contacts { Contact }
 import ./geometry { Layer, Rect }
 import ./job { Job }
 
@@ -12,18 +13,15 @@ const effort_per_layer = 40
 const effort_per_carton = 4
 
 // This part of a top carton's load comes down on a watched carton.
-data Share { watched: Size, part: F64 }
-
-// The top carton at `at` supports this much of a base.
-data Contact { at: Size, area: Int }
+data LoadShare { watched: Size, part: F64 }
 
 // A base that has enough support. Its contacts are those in `first..end` of a list.
 data Place { base: Rect, support: Int, first: Size, end: Size }
 
 pub type Footing {
   pub readonly layer: Layer = [],
-  spare: List<F64> = [],     // how many cartons' weight each watched carton can still take
-  shares: List<Share> = [],  // those of each carton of the layer in turn
+  spare: List<F64> = [],  // how many cartons' weight each watched carton can still take
+  shares: List<LoadShare> = [],  // those of each carton of the layer in turn
   starts: List<Size> = [0],  // where each carton's shares start, and then where the last ones end
 }
 
@@ -31,10 +29,10 @@ pub fn Footing.deck(job: Job) -> Footing { Footing { layer: [geometry.deck(job)]
 
 // From now on, keeps the cartons that are on top within the job's crush limit.
 pub fn Footing.watch(edit self, job: Job) {
-  var shares = List<Share>(), starts: List<Size> = [0]
+  var shares = List<LoadShare>(), starts: List<Size> = [0]
   for at in 0..@layer.size {
     shares.extend(@shares_of(at))
-    shares.push(Share { watched: @spare.size + at, part: 1.0 })
+    shares.push(LoadShare { watched: @spare.size + at, part: 1.0 })
     starts.push(shares.size)
   }
 
@@ -56,7 +54,7 @@ pub fn Footing.strength(self, most: Int) -> Int {
   cartons.to_int() else panic("it's no more than `most`")
 }
 
-fn Footing.shares_of(self, at: Int) -> [Share] { @shares[@starts[at]..@starts[at + 1]] }
+fn Footing.shares_of(self, at: Int) -> [LoadShare] { @shares[@starts[at]..@starts[at + 1]] }
 
 // Puts on each carton of `pattern` that keeps the rules, in order of x. Returns none as soon as
 // it's clear that fewer than `least` will, or if the effort runs out.
@@ -101,7 +99,7 @@ pub fn Footing.with_layer(
 fn Footing.add(edit self, base: Rect, reached: [Size], loads: [F64]) {
   for watched in reached {
     @spare[watched] -= loads[watched]
-    @shares.push(Share { watched, part: loads[watched] })
+    @shares.push(LoadShare { watched, part: loads[watched] })
   }
 
   @layer.push(base)

@@ -16,7 +16,7 @@ pub type Length = Int where 1 <= it <= max_length
 pub type Margin = Int where 0 <= it <= max_length
 pub type Weight = Int where 1 <= it <= max_weight
 pub type Allowance = Int where 0 <= it <= max_weight
-pub type Share = Int where 0 <= it <= whole_base
+pub type SupportShare = Int where 0 <= it <= whole_base
 
 pub type Thousandths = Decimal(3)
 
@@ -53,7 +53,7 @@ pub data Pallet {
   weight: Allowance = 0,
 }
 
-pub data Job { carton: Carton, pallet: Pallet, overhang: Margin, min_support: Share }
+pub data Job { carton: Carton, pallet: Pallet, overhang: Margin, min_support: SupportShare }
 
 pub fn Carton.long_side(self) -> Length { max(@length, @width) }
 pub fn Carton.short_side(self) -> Length { min(@length, @width) }

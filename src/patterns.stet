@@ -14,7 +14,7 @@ const max_planned_cartons = 20_000
 // Returns the patterns in order of how many of their cartons the deck supports, the most first.
 pub fn candidates(job: Job) -> List<Layer> {
   extra = 2 * reach(job)
-  room = (job.pallet.length + extra) * (job.pallet.width + extra) / job.carton.base_area()
+  room = layer_room(job)
   if room > max_planned_cartons { return [] }
   sizes_per_side = if room <= 500 { 8 } else if room <= 5000 { 5 } else { 3 }
   lengths = axis.useful_spans(job.carton, job.pallet.length, extra, sizes_per_side)
@@ -60,6 +60,13 @@ pub fn grids_over(job: Job, layer: [Rect]) -> List<Layer> {
 // Returns how far past each edge it's worth planning, which is as far as a carton on the deck can
 // stick out, and then one on top of that.
 pub fn reach(job: Job) -> Int { min(job.overhang, most_growth(job)) }
+
+// Returns how many cartons' bases would cover the deck and all that's within reach of it. No layer
+// that's planned has more.
+pub fn layer_room(job: Job) -> Int {
+  extra = 2 * reach(job)
+  (job.pallet.length + extra) * (job.pallet.width + extra) / job.carton.base_area()
+}
 
 // Returns how much longer a layer can be than what it rests on, if its end cartons have support.
 pub fn most_growth(job: Job) -> Int {

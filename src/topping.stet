@@ -1,6 +1,6 @@
 // Adds a partial layer to a load. When the crush limit isn't a whole number of cartons, columns
 // have strength to spare, and a carton that straddles several of them can use it.
-import ./contacts { Index }
+import ./contacts { Contact, Index }
 import ./crush
 import ./geometry { Layer, Rect }
 import ./inspection { Load }
@@ -73,8 +73,6 @@ fn added_loads(
 
   additions
 }
-
-data Contact { at: Size, area: Int }
 
 // Where one layer rests on another. The weights of many cartons pass through the same contacts, so
 // those are kept once they're found.
