@@ -184,24 +184,14 @@ fn Mixer.build(edit self, prospect: Prospect) -> Load? {
   load
 }
 
-// Taking a layer off never adds to a load, so the most that are safe can be found by halving.
 fn Mixer.tallest_safe(edit self, prospect: Prospect, layers: [Layer]) -> Load? {
   claim if result is some(load) { load.job == @job }
 
   var tallest: Load? = none
-  var safe = prospect.split - 1
-  var rejected = layers.size + 1
-  var height: Int = layers.size
-  while rejected - safe > 1 {
-    if take @inspected(prospect, copy layers[..height]) is some(load) {
-      tallest = load
-      safe = height
-    } else {
-      rejected = height
-    }
-
-    height = (safe + rejected) / 2
-  }
+  stacking.try_heights(prospect.split, layers.size, height => {
+    tallest = @inspected(prospect, copy layers[..height]) else return false
+    true
+  })
 
   tallest
 }

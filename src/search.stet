@@ -234,7 +234,7 @@ fn Search.try_each<T>(edit self, choices: [T], build: fn(T) -> List<Layer>) {
 }
 
 // Keeps the stack if it's the best so far and is safe. If it's rejected, it may pass with fewer
-// layers. Taking one off never adds to a load, so the most that pass can be found by halving.
+// layers.
 fn Search.offer(edit self, layers: [Layer]) {
   claim @best == old @best or rules.is_better(@job, @best.layers, (old @best).layers)
   claim if inspection.is_acceptable_upright(@job, layers) {
@@ -242,12 +242,7 @@ fn Search.offer(edit self, layers: [Layer]) {
   }
 
   @effort_left -= effort_to_inspect(@job, layers)
-  if @settle(layers) { return }
-  var settled = 0, rejected = layers.size
-  while rejected - settled > 1 {
-    height = (settled + rejected) / 2
-    if @settle(layers[..height]) { settled = height } else { rejected = height }
-  }
+  stacking.try_heights(1, layers.size, height => @settle(layers[..height]))
 }
 
 // Keeps the stack if it's the best so far. Returns false if it would have been, but isn't safe.

@@ -53,3 +53,15 @@ pub fn widening(job: Job, bottom: Layer, uppers: [Layer]) -> List<Layer> {
     best
   })
 }
+
+// Homes in on the most layers of a stack that are safe, from `fewest` to `most`. Taking a layer off
+// never adds to a load, so if the whole stack fails, that's done by halving. The last height that
+// `is_safe` accepts is the tallest.
+pub fn try_heights(fewest: Int, most: Int, is_safe: fn(Int) -> Bool) {
+  if is_safe(most) { return }
+  var safe = fewest - 1, rejected = most
+  while rejected - safe > 1 {
+    height = (safe + rejected) / 2
+    if is_safe(height) { safe = height } else { rejected = height }
+  }
+}

@@ -15,3 +15,15 @@ test "each alternating layer is all of its pattern that the one below supports" 
     }
   }
 }
+
+test "the last height that's accepted is the tallest safe one" {
+  (fewest, most, limit) = (each(1..=3), each(3..=9), each(0..=10))
+  var tallest: Int? = none
+  try_heights(fewest, most, height => {
+    expect fewest <= height <= most
+    if height <= limit { tallest = height }
+    height <= limit
+  })
+
+  expect if limit < fewest { tallest is none } else { tallest == min(limit, most) }
+}
