@@ -158,3 +158,12 @@ pub fn supported(job: Job, below: [Layer], pattern: [Rect]) -> Layer {
 
   layer
 }
+
+// Returns about how many looks at a pair of cartons it takes to find these layers' contacts. A
+// carton can only touch those in a strip of a layer that's two long sides across.
+pub fn effort_to_find(job: Job, layers: [Layer]) -> Int {
+  layers.sum(layer => {
+    in_strip = min(layer.size, layer.size * 2 * job.carton.long_side() / job.pallet.length)
+    layer.size * (in_strip + 4)
+  })
+}

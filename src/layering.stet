@@ -19,8 +19,8 @@ const usual_effort = 70_000_000
 const finishing_effort = 10_000_000
 
 // About how many looks it takes to rank a carton of a new top layer, and to inspect a carton.
-const effort_to_rank = 20
-const effort_to_inspect = 100
+const ranking_effort_per_carton = 20
+const inspecting_effort_per_carton = 100
 
 // A job with room for more layers than this isn't searched.
 const max_layers = 200
@@ -248,7 +248,7 @@ fn Builder.stacked(
   // The lowest layer of each way carries the most.
   is_lowest = stack.count == 0 or stack.way != stock.way
   if is_lowest and stock.bearing(size) < ample_strength * ahead.most { top.watch(stock.job) }
-  @effort_left -= size * effort_to_rank
+  @effort_left -= size * ranking_effort_per_carton
   in_columns = size * ahead.layers + ahead.beyond
   strength = top.strength(in_columns + size)
 
@@ -272,7 +272,7 @@ fn Builder.keep_best(edit self, stacks: [Frozen<Stack>]) {
   enough = stacks.filter(stack => stack.count >= @least)
   for stack in enough.sorted_by(stack => (-stack.count, stack.promise.shape.abs())) {
     (layers, ways) = stack.layers()
-    @effort_left -= stack.count * effort_to_inspect
+    @effort_left -= stack.count * inspecting_effort_per_carton
     load = inspection.inspect(@best.job, layers, ways) catch _ { continue }
     if Rank.of(load) > Rank.of(@best) { @best = load }
     @least = stack.count

@@ -3,6 +3,7 @@ part proofs/laying
 
 import parallel
 import ./geometry { Offset }
+import ./grid
 import ./inspection { Load }
 import ./job { Job, Way }
 import ./layering
@@ -10,7 +11,7 @@ import ./merit { Rank }
 import ./mixing
 import ./rules
 import ./search
-import ./grid
+import ./turning
 
 // `upright_count` is what the job holds if no carton may be laid down. `moved` is given if the
 // load has been centered, and is what that added to every carton's position.
@@ -36,12 +37,12 @@ pub fn best_answer(job: Job) -> Answer {
   claim if may_gain(job, result.upright_count)
       and best_laid(job.with_long_sides_first(), result.upright_count).rank.count
         > result.upright_count {
-    search.have_same_figures(
+    turning.have_same_figures(
       result.load,
       best_laid(job.with_long_sides_first(), result.upright_count).load,
     )
   } else {
-    search.have_same_figures(result.load, search.best_load(rules.retyped(job, :upright)))
+    turning.have_same_figures(result.load, search.best_load(rules.retyped(job, :upright)))
   }
 
   var best = search.best_load(job.retyped(:upright))
@@ -58,7 +59,7 @@ pub fn best_answer(job: Job) -> Answer {
   prove matches_laid_grids(job, rules.total_cartons(best.layers))
   prove rules.matches_grids_in_any_way(job, rules.total_cartons(best.layers))
 
-  Answer { load: search.suited_to(job, best), upright_count }
+  Answer { load: turning.suited_to(job, best), upright_count }
 }
 
 pub proof fn more_ways_never_hold_fewer(job: Job, more: Job) {
@@ -94,7 +95,7 @@ pub proof fn order_of_sides_is_ignored(a: Job, b: Job) {
   require rules.is_same_job(a, b)
 
   claim if best_answer(a) returns first {
-    if best_answer(b) returns second { search.have_same_figures(first.load, second.load) }
+    if best_answer(b) returns second { turning.have_same_figures(first.load, second.load) }
   }
 
   search.order_of_sides_is_ignored(rules.retyped(a, :upright), rules.retyped(b, :upright))

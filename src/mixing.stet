@@ -7,7 +7,6 @@ import ./inspection { Load, carton_count }
 import ./job { Allowance, Job, Margin, Way }
 import ./merit { Rank }
 import ./patterns
-import ./search
 import ./stacking
 import ./topping
 
@@ -69,10 +68,10 @@ fn Mixer.prospects(edit self, least: Int) -> List<Prospect> {
   @effort_left = effort_per_stage
   (below, above) = (@job.retyped(@lower), @job.retyped(@upper))
   candidates = patterns.candidates(below)
-  wider = search.upper_patterns(below, candidates)
+  wider = patterns.uppers(below, candidates)
   bottoms =
     candidates.first_items(1) + grid.bottom_layers(below) + candidates.first_items(max_bottoms)
-  uppers = grid.bottom_layers(above) + search.upper_patterns(above, patterns.candidates(above))
+  uppers = grid.bottom_layers(above) + patterns.uppers(above, patterns.candidates(above))
   var prospects = List<Prospect>()
   for bottom in Set.of(bottoms) {
     if @effort_left <= 0 { break }

@@ -11,6 +11,10 @@ import ./planner { Planner }
 // this in one layer gets no patterns, and keeps its plain grid.
 const max_planned_cartons = 20_000
 
+// Trying all of the upper patterns on one layer takes about this many looks at a pair of cartons.
+// That lets a stage of a search try them on each of its 16 bottom layers.
+const effort_for_uppers = 2_500_000
+
 // Returns the patterns in order of how many of their cartons the deck supports, the most first.
 pub fn candidates(job: Job) -> List<Layer> {
   extra = 2 * reach(job)
@@ -31,6 +35,19 @@ pub fn candidates(job: Job) -> List<Layer> {
   }
 
   found.keys().sorted_by(layer => -contacts.supported(job, [], layer).size)
+}
+
+// Returns the first of the `bottoms` and their mirror images, as many as there's the effort for.
+pub fn uppers(job: Job, bottoms: [Layer]) -> List<Layer> {
+  var found = Set<Layer>(), effort = 0
+  for pattern in bottoms {
+    if effort > effort_for_uppers { break }
+    images = [pattern] + mirror_images(job, pattern)
+    effort += contacts.effort_to_find(job, images)
+    found.extend(images)
+  }
+
+  found.keys()
 }
 
 // Returns the centered grids that just fit within the outline of `layer`, or have one or two more

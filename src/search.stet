@@ -4,6 +4,7 @@
 part proofs/search
 
 import parallel
+import ./contacts
 import ./geometry { Layer }
 import ./grid
 import ./inspection { Load, carton_count }
@@ -14,6 +15,7 @@ import ./patterns
 import ./rules
 import ./stacking
 import ./topping
+import ./turning
 
 // Each stage of the search stops after about this many looks at a pair of cartons. Counting work
 // instead of time gives the same answer on every machine.
@@ -37,7 +39,7 @@ pub fn best_load(job: Job) -> Load {
   claim first_load(job) returns _
   claim second_load(job.with_long_sides_first(), first_load(job).count()) returns _
   claim if second_load(job.with_long_sides_first(), first_load(job).count()) returns second {
-    have_same_figures(
+    turning.have_same_figures(
       result,
       if second.count() > first_load(job).count() { second } else { first_load(job) },
     )
@@ -46,7 +48,7 @@ pub fn best_load(job: Job) -> Load {
   // The second search gets the sides in one order, so the order that they came in can't matter.
   first = first_load(job)
   second = second_load(job.with_long_sides_first(), first.count())
-  if second.count() > first.count() { suited_to(job, second) } else { first }
+  if second.count() > first.count() { turning.suited_to(job, second) } else { first }
 }
 
 fn second_load(job: Job, to_beat: Int) -> Load {
@@ -62,40 +64,7 @@ pub fn first_load(job: Job) -> Load {
   claim rules.matches_grids(job, rules.total_cartons(result.layers))
   claim best_search(job) returns _ and has_figures(result, best_search(job).best_merit)
 
-  suited_to(job, best_search(job).best)
-}
-
-// Returns a load that was found for another form of the job, turned to suit it and checked again.
-pub fn suited_to(job: Job, take load: Load) -> Load {
-  claim result.job == job and result.ways == (old load).ways
-  claim if rules.is_same_pallet(job.pallet, (old load).job.pallet) {
-    have_same_figures(result, old load)
-  }
-
-  if load.job == job { return load }
-
-  spec found = load
-  layers = if load.job.pallet == job.pallet {
-    load.layers
-  } else {
-    geometry.transposed(load.layers)
-  }
-
-  prove if rules.is_same_pallet(job.pallet, found.job.pallet) {
-    rules.most_overhang(job, layers) == rules.most_overhang(found.job, found.layers)
-  } by {
-    overhang_is_kept(job, found.job, found.layers, layers)
-  }
-
-  inspection.inspect(job, layers, load.ways) catch _ {
-    panic("the form in which a job is given makes no load unsafe")
-  }
-}
-
-pub spec fn have_same_figures(a: Load, b: Load) -> Bool {
-  rules.total_cartons(a.layers) == rules.total_cartons(b.layers)
-    and a.layers.size == b.layers.size
-    and rules.most_overhang(a.job, a.layers) == rules.most_overhang(b.job, b.layers)
+  turning.suited_to(job, best_search(job).best)
 }
 
 spec fn has_figures(load: Load, merit: Merit) -> Bool {
@@ -151,7 +120,7 @@ fn Search.run(job: Job) -> Search {
   candidates = patterns.candidates(job)
   search.try_each(candidates, pattern => stacking.columns(job, pattern))
   search.try_mirrored(candidates)
-  uppers = upper_patterns(job, candidates)
+  uppers = patterns.uppers(job, candidates)
   search.try_mixed(candidates.first_items(mixed_bottoms), uppers)
   search.try_toppings(candidates.first_items(topped_bottoms), uppers)
   search
@@ -205,23 +174,10 @@ fn Search.top_off(edit self, body: [Layer], uppers: [Layer]) {
   for pattern in topping.straddling(@job, top) + uppers {
     if @effort_left <= 0 { break }
     if load.count() + pattern.size <= @best.count() { continue }
-    @effort_left -= load.count() + effort_to_inspect(@job, [pattern])
+    @effort_left -= load.count() + contacts.effort_to_find(@job, [pattern])
     layer = topping.partial_layer(load, :upright, pattern, edit @effort_left)
     if load.count() + layer.size > @best.count() { @offer(body + [layer]) }
   }
-}
-
-// Returns the candidates and their mirror images, as many as each bottom layer has the effort for.
-pub fn upper_patterns(job: Job, candidates: [Layer]) -> List<Layer> {
-  var uppers = Set<Layer>(), effort = 0
-  for pattern in candidates {
-    if effort > effort_per_stage / mixed_bottoms { break }
-    images = [pattern] + patterns.mirror_images(job, pattern)
-    effort += effort_to_inspect(job, images)
-    uppers.extend(images)
-  }
-
-  uppers.keys()
 }
 
 // Runs one stage, which offers a stack for each of `choices` until its effort is spent.
@@ -241,7 +197,7 @@ fn Search.offer(edit self, layers: [Layer]) {
     not rules.is_better(@job, layers, @best.layers)
   }
 
-  @effort_left -= effort_to_inspect(@job, layers)
+  @effort_left -= contacts.effort_to_find(@job, layers)
   stacking.try_heights(1, layers.size, height => @settle(layers[..height]))
 }
 
@@ -254,18 +210,10 @@ fn Search.settle(edit self, layers: [Layer]) -> Bool {
   }
 
   if carton_count(layers) < @best.count() { return true }
-  @effort_left -= effort_to_inspect(@job, layers)
+  @effort_left -= contacts.effort_to_find(@job, layers)
   merit = Merit.of(@job, layers)
   if merit <= @best_merit { return true }
   @best = inspection.inspect_upright(@job, copy layers) catch _ { return false }
   @best_merit = merit
   true
-}
-
-// A carton can only touch those in a strip of a layer that's two long sides across.
-fn effort_to_inspect(job: Job, layers: [Layer]) -> Int {
-  layers.sum(layer => {
-    in_strip = min(layer.size, layer.size * 2 * job.carton.long_side() / job.pallet.length)
-    layer.size * (in_strip + 4)
-  })
 }
