@@ -28,7 +28,7 @@ None.
 - Among the loads that are tried and have as many cartons, the one with the most upright wins, then the fewest layers, then the least overhang, then the fullest lower layers, and then the most cartons that bridge two or more below.
 - If the whole slide of `--center` would break rule 2, 3 or 13, the load slides straight toward the middle until a limit stops it. It then goes on along x and along y, until 0.001 more along either would break a rule or take it past the rounded slide.
 - Large layers get fewer patterns, and a job with room for over 20,000 cartons in one layer gets only plain grids that way up, with at most some cartons that straddle them on top.
-- A way up gets no second search if there's room for over 1000 cartons in a layer or for over 200 layers, or if the carton's sides add up to over 400 different lengths along the deck.
+- A way up gets no beam search if there's room for over 1000 cartons in a layer or for over 200 layers, or if the carton's sides add up to over 400 different lengths along the deck.
 - The load that's printed is rounded to the nearest 0.001, and the support is rounded down.
 - No count in the report has a separator.
 - A layer isn't drawn if the short side of the face that its cartons rest on is under a thirtieth of the deck's longer side, counting any overhang.

@@ -6,9 +6,10 @@ import ./geometry { Offset }
 import ./grid
 import ./inspection { Load }
 import ./job { Job, Way }
-import ./layering
+import ./beam_search
 import ./merit { Rank }
-import ./mixing
+import ./mixed_search
+import ./pattern_search
 import ./rules
 import ./search
 import ./turning
@@ -19,9 +20,9 @@ pub data Answer { load: Load, upright_count: Int, moved: Offset? = none }
 
 pub fn best_answer(job: Job) -> Answer {
   claim result.load.job == job and result.moved is none
-  claim search.best_load(rules.retyped(job, :upright)) returns _
+  claim search.best_upright_load(rules.retyped(job, :upright)) returns _
     and result.upright_count
-      == rules.total_cartons(search.best_load(rules.retyped(job, :upright)).layers)
+      == rules.total_cartons(search.best_upright_load(rules.retyped(job, :upright)).layers)
 
   claim rules.matches_grids_in_any_way(job, rules.total_cartons(result.load.layers))
 
@@ -42,10 +43,10 @@ pub fn best_answer(job: Job) -> Answer {
       best_laid(job.with_long_sides_first(), result.upright_count).load,
     )
   } else {
-    turning.have_same_figures(result.load, search.best_load(rules.retyped(job, :upright)))
+    turning.have_same_figures(result.load, search.best_upright_load(rules.retyped(job, :upright)))
   }
 
-  var best = search.best_load(job.retyped(:upright))
+  var best = search.best_upright_load(job.retyped(:upright))
   upright_count = best.count()
   if may_gain(job, upright_count) {
     // These searches get the sides in one order, so the order that they came in can't matter.
@@ -182,19 +183,19 @@ fn Trial.run(self, upright_count: Int) -> Finding {
   is_mixed = @lower != @upper
   least = if is_mixed { max(upright_count + 1, grid.best_count_in_any_way(@job)) } else { 0 }
   first = if is_mixed {
-    mixing.best_load(@job, @lower, @upper, least)
+    mixed_search.two_way_load(@job, @lower, @upper, least)
   } else {
     all_one_way(@job, @lower)
   }
 
-  second = layering.best_load(@job, @lower, @upper, max(least, first.count() + 1))
+  second = beam_search.built_load(@job, @lower, @upper, max(least, first.count() + 1))
   is_first = first.count() >= second.count()
   load = if is_first { first } else { second }
   Finding { trial: self, rank: Rank.of(load), load, is_first }
 }
 
 fn all_one_way(job: Job, way: Way) -> Load {
-  layers = search.first_load(job.retyped(way)).layers
+  layers = pattern_search.planned_load(job.retyped(way)).layers
   ways = List.filled(layers.size, way)
   inspection.inspect(job, layers, ways) catch _ {
     panic("a retyped job's load is safe that way up")

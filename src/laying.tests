@@ -6,7 +6,7 @@ fn checked_load(job: Job) -> Load {
   expect model.is_valid_with_ways(job, load.layers, load.ways)
   for way in Way.all {
     retyped = model.retyped(job, way) else continue
-    alone = search.best_load(retyped)
+    alone = search.best_upright_load(retyped)
     expect load.count() >= alone.count()
     if way == :upright {
       expect upright_count == alone.count()

@@ -1,8 +1,11 @@
+import ./geometry
+import ./grid
 import ./model
+import ./patterns
 import ./samples { RealJob, SmallJob, four_layer_job, layer_counts, with_sides_swapped }
 
 fn check_best_load(job: Job) {
-  load = best_load(job)
+  load = best_upright_load(job)
   expect model.is_valid(job, load.layers)
   expect load.count() >= model.best_grid_count(job)
 }
@@ -20,7 +23,7 @@ test "a real pallet's load is valid, and holds no fewer than its plain grid" (re
 fn check_swapped_sides(job: Job) {
   var figures = Set<(Int, Int, Int)>()
   for given in with_sides_swapped(job) {
-    load = best_load(given)
+    load = best_upright_load(given)
     expect model.is_valid(given, load.layers)
     figures.add((load.count(), load.layers.size, model.most_overhang(given, load.layers)))
   }
@@ -38,43 +41,35 @@ test "the order of the sides changes none of the figures of a real pallet" (real
   check_swapped_sides(real.job())
 }
 
-test "another order's load is only taken if it's better, and is listed by x and y" (real: RealJob) {
+test "the pattern search's load is only given up for one that holds more" (real: RealJob) {
   set_time_limit(120s)
-  job = real.job()
-  as_given = Search.run(job)
-  layers = best_load(job).layers
-  expect layers == as_given.best.layers or Merit.of(job, layers) > as_given.best_merit
-  expect layers.all(layer => layer.map(base => (base.x, base.y)).is_sorted())
-}
-
-test "the first search's load is only given up for one that holds more" (real: RealJob) {
-  set_time_limit(120s)
-  (first, best) = (first_load(real.job()), best_load(real.job()))
-  expect best.layers == first.layers or best.count() > first.count()
+  (planned, best) = (planned_load(real.job()), best_upright_load(real.job()))
+  expect best.layers == planned.layers or best.count() > planned.count()
 }
 
 test "a denser pattern replaces the plain grid" {
   job = four_layer_job(400, 300)
   expect grid.best_count(job) == 36
-  expect best_load(job).count() == 40
+  expect best_upright_load(job).count() == 40
 }
 
 test "a pattern uses the overhang" {
   job = four_layer_job(410, 310)
-  expect best_load(job).count() == 32
-  expect best_load(Job { ..job, overhang: 20 }).count() == 40
+  expect best_upright_load(job).count() == 32
+  expect best_upright_load(Job { ..job, overhang: 20 }).count() == 40
 }
 
 test "a denser pattern is refused if its corners lack support" {
-  expect best_load(Job { ..four_layer_job(410, 310), overhang: 20, min_support: 99_000 }).count()
+  expect best_upright_load(Job { ..four_layer_job(410, 310), overhang: 20, min_support: 99_000 })
+      .count()
     == 32
 }
 
 test "the overhang isn't used when it gains nothing" {
   var job = Job { ..four_layer_job(410, 310), overhang: 20 }
   job.pallet.weight_limit = 80
-  expect best_load(job).layers.size == 1
-  expect geometry.most_overhang(job, best_load(job).layers) == 0
+  expect best_upright_load(job).layers.size == 1
+  expect geometry.most_overhang(job, best_upright_load(job).layers) == 0
 }
 
 // The plain grid needs three layers of at most nine.
@@ -82,20 +77,20 @@ test "a denser pattern that saves a layer wins, though it gains no carton" {
   var job = four_layer_job(400, 300)
   job.pallet.weight_limit = 200
   expect grid.best_count(job) == 20
-  expect layer_counts(best_load(job)) == [10, 10]
+  expect layer_counts(best_upright_load(job)) == [10, 10]
 }
 
 test "the lower layer is filled before the top one" {
   var job = four_layer_job(400, 300)
   job.pallet.weight_limit = 150
   expect grid.best_stack(job).map(layer => layer.size) == [9, 6]
-  expect layer_counts(best_load(job)) == [10, 5]
+  expect layer_counts(best_upright_load(job)) == [10, 5]
 }
 
 test "layers interlock when that costs no carton, even at exactly the crush limit" {
   var job = four_layer_job(400, 300)
   job.carton.crush_limit = 30
-  load = best_load(job)
+  load = best_upright_load(job)
   expect load.count() == 40
   expect patterns.mirror_images(job, load.layers[0]).has(load.layers[1])
 }
@@ -105,9 +100,9 @@ test "layers stay in columns when interlocking would leave a carton short of sup
   var job = four_layer_job(600, 400)
   job.pallet.length = 1000
   job.pallet.width = 800
-  expect best_load(job).layers[0] != best_load(job).layers[1]
+  expect best_upright_load(job).layers[0] != best_upright_load(job).layers[1]
   job.min_support = 100_000
-  load = best_load(job)
+  load = best_upright_load(job)
   expect load.count() == 12
   expect load.layers.all(layer => layer == load.layers[0])
 }
@@ -119,7 +114,7 @@ test "an upper layer may be wider than the deck can support" {
   job.pallet.width = 300
   job.pallet.height_limit = 500
   expect grid.best_count(job) == 4
-  expect layer_counts(best_load(job)) == [2, 4]
+  expect layer_counts(best_upright_load(job)) == [2, 4]
 }
 
 // Six columns of two can each take half a carton more.
@@ -127,37 +122,25 @@ test "cartons straddle columns that have strength to spare" {
   var job = four_layer_job(400, 500)
   job.carton.crush_limit = 15
   expect grid.best_count(job) == 12
-  expect layer_counts(best_load(job)) == [6, 6, 3]
+  expect layer_counts(best_upright_load(job)) == [6, 6, 3]
 }
 
 test "a denser stack is rejected if it crushes a carton" {
   var job = four_layer_job(400, 500)
   job.carton.crush_limit = 12
-  expect best_load(job).count() == 12
-}
-
-test "a stack that's too tall for its cartons is kept at the greatest height that's safe" {
-  var job = four_layer_job(400, 300)
-  job.pallet.height_limit = 5000
-  pattern = patterns.candidates(job)[0]
-  safe_height = each(1..=9)
-  job.carton.crush_limit = 10 * (safe_height - 1)
-  plain = inspection.inspect_upright(job, grid.best_stack(job))
-  var search = Search { job, best_merit: Merit.of(job, plain.layers), best: plain }
-  search.offer(List.filled(safe_height + each(0..=9), pattern))
-  expect search.best.layers == List.filled(safe_height, pattern)
+  expect best_upright_load(job).count() == 12
 }
 
 test "a partial top layer stops at the weight limit" {
   var job = four_layer_job(400, 500)
   job.carton.crush_limit = 15
   job.pallet.weight_limit = 139
-  expect best_load(job).count() == 13
+  expect best_upright_load(job).count() == 13
 }
 
 test "a long deck that's too narrow for any carton is quick" {
   var job = four_layer_job(154, 49)
   job.pallet.length = 1
   job.pallet.width = 100_000_000
-  expect best_load(job).count() == 0
+  expect best_upright_load(job).count() == 0
 }

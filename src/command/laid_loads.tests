@@ -64,7 +64,7 @@ test "two blocks go under a grid that's another way up" with scenarios {
   })
 }
 
-// Only the second search finds this load.
+// Only the beam search finds this load.
 test "an upright pinwheel goes under five on their side" with scenarios {
   with_tool(() => {
     expect run_command(

@@ -200,7 +200,7 @@ pub fn check_output(job: Job, centers: Bool = false) {
 
     printed = json.decode<Summary>(ran.stdout) catch e { panic("{e}") }
     layers = listed_layers(printed)
-    upright = search.best_load(jobs[0])
+    upright = search.best_upright_load(jobs[0])
     if printed.upright_count is some(count) { expect count == upright.count() }
     found = if printed.upright_count is none { upright } else { laying.best_answer(job).load }
     expect listed_ways(printed) == found.ways

@@ -19,22 +19,22 @@ fn job_for(crush_limit: job.Allowance, side_crush_limit: job.Allowance) -> Job {
 }
 
 test "the upper layer is partial if a whole one would crush the lower" {
-  expect layer_counts(best_load(job_for(0, 15), :side, :upright, 0)) == [2, 3]
-  expect layer_counts(best_load(job_for(0, 14), :side, :upright, 0)) == [2, 2]
+  expect layer_counts(two_way_load(job_for(0, 15), :side, :upright, 0)) == [2, 3]
+  expect layer_counts(two_way_load(job_for(0, 14), :side, :upright, 0)) == [2, 2]
 }
 
 test "as few layers are laid down as it takes" {
   var job = job_for(20, 1000)
   job.carton.height = 200
   job.pallet.height_limit = 1000
-  expect best_load(job, :side, :upright, 0).ways == [:side, :side, :upright, :upright, :upright]
+  expect two_way_load(job, :side, :upright, 0).ways == [:side, :side, :upright, :upright, :upright]
 }
 
 test "the upper layer stops at the weight limit" {
   var job = job_for(100, 0)
   job.pallet.weight_limit = 49
-  expect layer_counts(best_load(job, :upright, :side, 4)) == [3, 1]
-  expect best_load(job, :upright, :side, 5).count() == 0
+  expect layer_counts(two_way_load(job, :upright, :side, 4)) == [3, 1]
+  expect two_way_load(job, :upright, :side, 5).count() == 0
 }
 
 // All on their side, the load would be 15, 15 and 8, and the 8 would support few upright cartons.
@@ -42,5 +42,5 @@ test "upper patterns are fitted to a whole lower layer when the weight limit bin
   var job = Job { ..job_for(35, 45), min_support: 90_000 }
   job.carton = Carton { ..job.carton, length: 400, width: 360, height: 200 }
   job.pallet = Pallet { length: 1200, width: 1000, height_limit: 1900, weight_limit: 380 }
-  expect layer_counts(best_load(job, :side, :upright, 38)) == [15, 6, 6, 6, 5]
+  expect layer_counts(two_way_load(job, :side, :upright, 38)) == [15, 6, 6, 6, 5]
 }

@@ -1,4 +1,4 @@
-// Looks for the best load that has layers of one way up under layers of another. It first lists
+// The mixed search, which puts layers of one way up under layers of another. It first lists
 // prospects, each with the most that it could hold, and then builds them, the most hopeful first.
 import ./contacts { Index }
 import ./geometry { Layer, Rect }
@@ -40,7 +40,7 @@ data Prospect {
 type Mixer { job: Job, lower: Way, upper: Way, effort_left: Int = 0 }
 
 // Returns an empty load if it finds none that holds at least `least`.
-pub fn best_load(job: Job, lower: Way, upper: Way, least: Int) -> Load {
+pub fn two_way_load(job: Job, lower: Way, upper: Way, least: Int) -> Load {
   claim result.job == job
 
   var mixer = Mixer { job, lower, upper }

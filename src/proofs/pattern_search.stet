@@ -1,5 +1,5 @@
 // Shows that the order of a job's sides doesn't change the winning merit.
-part of search
+part of pattern_search
 
 // Each job's winner is among the other's searches, so neither is better.
 proof fn winners_tie(a: Job, b: Job) {

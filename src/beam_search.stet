@@ -1,6 +1,6 @@
-// A second search, which builds stacks from the catalog one layer at a time, and keeps the most
-// promising ones at each level. It finds what the first search misses by trying few layers, and by
-// planning them anew for each deck and overhang.
+// The beam search, which builds stacks from the catalog one layer at a time, and keeps the most
+// promising ones at each level. It finds what the pattern search and the mixed search miss by
+// trying few layers, and by planning them anew for each deck and overhang.
 import ./beam { Beam, Promise, Stack }
 import ./catalog { Catalog }
 import ./footing { Footing }
@@ -76,7 +76,7 @@ type Builder {
 
 // Returns an empty load if it finds none that holds at least `least`. If the two ways differ, the
 // load has layers of the first under layers of the second.
-pub fn best_load(job: Job, lower: Way, upper: Way, least: Int) -> Load {
+pub fn built_load(job: Job, lower: Way, upper: Way, least: Int) -> Load {
   require job.pallet.length >= job.pallet.width
   claim result.job == job
 

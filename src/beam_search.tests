@@ -3,7 +3,7 @@ import ./model
 import ./samples { SmallJob, SmallLimits, four_layer_job, layer_counts }
 
 fn upright_counts(job: Job, least: Int = 1) -> List<Int> {
-  layer_counts(best_load(job, :upright, :upright, least))
+  layer_counts(built_load(job, :upright, :upright, least))
 }
 
 test "a load is valid, and has the lower way under the upper" (
@@ -15,7 +15,7 @@ test "a load is valid, and has the lower way under the upper" (
   set_time_limit(120s)
   job = small.with_ways(limits).with_long_sides_first()
   if not (job.allows(lower) and job.allows(upper)) { return }
-  load = best_load(job, lower, upper, 1)
+  load = built_load(job, lower, upper, 1)
   expect model.is_valid_with_ways(job, load.layers, load.ways)
   var runs = load.ways
   runs.dedup()
@@ -44,7 +44,7 @@ test "each layer may be wider than the one below" {
   expect upright_counts(job) == [2, 4, 6]
 }
 
-test "a stack of very many layers is left to the first search" {
+test "a stack of very many layers is left to the pattern search" {
   var job = four_layer_job(400, 300, 1_000_000)
   job.pallet = Pallet { ..job.pallet, height_limit: 250 * 200, weight_limit: 1_000_000 }
   expect upright_counts(job, 2000).size == 200
