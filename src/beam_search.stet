@@ -74,20 +74,20 @@ type Builder {
   was_narrow: Bool = false,  // whether a wider beam would have kept more stacks
 }
 
-// Returns an empty load if it finds none that holds at least `least`. If the two ways differ, the
-// load has layers of the first under layers of the second.
-pub fn built_load(job: Job, lower: Way, upper: Way, least: Int) -> Load {
+// Returns a load that holds more than `to_beat`, if it finds one. If the two ways differ, the load
+// has layers of the first under layers of the second.
+pub fn fuller_load(job: Job, lower: Way, upper: Way, to_beat: Int) -> Load? {
   require job.pallet.length >= job.pallet.width
-  claim result.job == job
+  claim if result is some(load) { load.job == job and load.count() > to_beat }
 
   empty = inspection.inspect(job, [], []) catch _ { panic("an empty load is safe") }
   is_tall = [lower, upper].any(way => job.retyped(way).layers_by_height() > max_layers)
-  if is_tall or least > job.most_cartons() { return empty }
+  if is_tall or to_beat >= job.most_cartons() { return none }
   below = Stock(job, lower)
   above: Stock? = if upper == lower { none } else { Stock(job, upper) }
   densest = max(below.catalog.densest(), above?.catalog.densest() else 0)
   effort = usual_effort / 100 * densest.clamp(100, 300)
-  var builder = Builder { best: empty, least, effort_left: effort }
+  var builder = Builder { best: empty, least: to_beat + 1, effort_left: effort }
 
   // Few pairs of layers fit each other, so half of the effort may go to trying very many of them.
   if upper != lower {
@@ -99,7 +99,7 @@ pub fn built_load(job: Job, lower: Way, upper: Way, least: Int) -> Load {
   }
 
   builder.widen(below, above)
-  builder.best
+  if builder.best.count() > to_beat { builder.best } else { none }
 }
 
 // Searches again and again, each time with as wide a beam as there seems to be the effort for.

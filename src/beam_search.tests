@@ -2,8 +2,8 @@ import ./job { Pallet }
 import ./model
 import ./samples { SmallJob, SmallLimits, four_layer_job, layer_counts }
 
-fn upright_counts(job: Job, least: Int = 1) -> List<Int> {
-  layer_counts(built_load(job, :upright, :upright, least))
+fn upright_counts(job: Job, to_beat: Int = 0) -> List<Int>? {
+  layer_counts(try fuller_load(job, :upright, :upright, to_beat))
 }
 
 test "a load is valid, and has the lower way under the upper" (
@@ -15,16 +15,16 @@ test "a load is valid, and has the lower way under the upper" (
   set_time_limit(120s)
   job = small.with_ways(limits).with_long_sides_first()
   if not (job.allows(lower) and job.allows(upper)) { return }
-  load = built_load(job, lower, upper, 1)
+  load = fuller_load(job, lower, upper, 0) else return
   expect model.is_valid_with_ways(job, load.layers, load.ways)
   var runs = load.ways
   runs.dedup()
-  expect runs.is_empty() or runs == if lower == upper { [lower] } else { [lower, upper] }
+  expect runs == if lower == upper { [lower] } else { [lower, upper] }
 }
 
-test "the load is empty if it can't hold the least that's asked for" {
-  expect upright_counts(four_layer_job(400, 300), 40) == [10, 10, 10, 10]
-  expect upright_counts(four_layer_job(400, 300), 41) == []
+test "there's no load unless it holds more than the count to beat" {
+  expect upright_counts(four_layer_job(400, 300), 39) == [10, 10, 10, 10]
+  expect upright_counts(four_layer_job(400, 300), 40) is none
 }
 
 test "the top layer stops at the weight limit" {
@@ -47,7 +47,7 @@ test "each layer may be wider than the one below" {
 test "a stack of very many layers is left to the pattern search" {
   var job = four_layer_job(400, 300, 1_000_000)
   job.pallet = Pallet { ..job.pallet, height_limit: 250 * 200, weight_limit: 1_000_000 }
-  expect upright_counts(job, 2000).size == 200
+  expect upright_counts(job, 1999)?.size == 200
   job.pallet.height_limit += 250
-  expect upright_counts(job) == []
+  expect upright_counts(job) is none
 }

@@ -2,11 +2,11 @@
 part proofs/laying
 
 import parallel
+import ./beam_search
 import ./geometry { Offset }
 import ./grid
 import ./inspection { Load }
 import ./job { Job, Way }
-import ./beam_search
 import ./merit { Rank }
 import ./mixed_search
 import ./pattern_search
@@ -87,7 +87,7 @@ proof fn more_trials_rank_no_lower(job: Job, more: Job, upright_count: Size) {
     if best_laid(more, upright_count) returns second { first.rank.count <= second.rank.count }
   } by {
     prove if best_laid(job, upright_count) returns first {
-      trials(more, false).has(first.trial) or trials(more, true).has(first.trial)
+      one_way_trials(more).has(first.trial) or two_way_trials(more).has(first.trial)
     }
   }
 }
@@ -114,23 +114,27 @@ fn Trial.new(job: Job, lower: Way, upper: Way) -> Trial {
   Trial { job: job.limited_to(lower, upper), lower, upper }
 }
 
-// Returns the trials that have two ways, or else those that have one.
-fn trials(job: Job, is_mixed: Bool) -> List<Trial> {
+fn one_way_trials(job: Job) -> List<Trial> {
   claim every trial in result { trial.is_for(job) }
   claim every trial: Trial {
-    if trial.is_for(job) and (trial.lower != trial.upper) == is_mixed { result.has(trial) }
+    if trial.is_for(job) and trial.lower == trial.upper { result.has(trial) }
   }
 
   var found = List<Trial>()
-  if job.allows(:side) and not is_mixed { found.push(Trial(job, :side, :side)) }
-  if job.allows(:end) and not is_mixed { found.push(Trial(job, :end, :end)) }
-  if is_mixed {
-    found.append(in_both_orders(job, :upright, :side))
-    found.append(in_both_orders(job, :upright, :end))
-    found.append(in_both_orders(job, :side, :end))
+  if job.allows(:side) { found.push(Trial(job, :side, :side)) }
+  if job.allows(:end) { found.push(Trial(job, :end, :end)) }
+  found
+}
+
+fn two_way_trials(job: Job) -> List<Trial> {
+  claim every trial in result { trial.is_for(job) }
+  claim every trial: Trial {
+    if trial.is_for(job) and trial.lower != trial.upper { result.has(trial) }
   }
 
-  found
+  in_both_orders(job, :upright, :side)
+    + in_both_orders(job, :upright, :end)
+    + in_both_orders(job, :side, :end)
 }
 
 fn in_both_orders(job: Job, a: Way, b: Way) -> List<Trial> {
@@ -144,9 +148,9 @@ spec fn Trial.is_for(self, job: Job) -> Bool {
     and @job == job.limited_to(@lower, @upper)
 }
 
-// `is_first` says that the first search found the load. Such a load wins a tie with another
-// trial's.
-type Finding { trial: Trial, load: Load, rank: Rank, is_first: Bool }
+// `is_planned` says that the load is the pattern search's or the mixed search's. Such a load wins a
+// tie with one that the beam search found in another trial.
+type Finding { trial: Trial, load: Load, rank: Rank, is_planned: Bool }
   claim @load.job == @trial.job and @rank.measures(@load)
 
 fn best_laid(job: Job, upright_count: Int) -> Finding {
@@ -154,19 +158,19 @@ fn best_laid(job: Job, upright_count: Int) -> Finding {
   claim matches_laid_grids(job, result.rank.count)
   claim result.trial.run(upright_count) returns _
     and result.trial.run(upright_count).rank == result.rank
-  claim every trial in trials(job, false) {
+  claim every trial in one_way_trials(job) {
     trial.run(upright_count) returns _ and trial.run(upright_count).rank <= result.rank
   }
 
-  claim every trial in trials(job, true) {
+  claim every trial in two_way_trials(job) {
     trial.run(upright_count) returns _ and trial.run(upright_count).rank <= result.rank
   }
 
   // A trial of one way uses several cores by itself.
-  (alone, mixed) = (trials(job, false), trials(job, true))
+  (alone, mixed) = (one_way_trials(job), two_way_trials(job))
   var findings = List.filled_by(alone.size, at => alone[at].run(upright_count))
   findings.append(parallel.filled_by(mixed.size, at => mixed[at].run(upright_count)))
-  winner = findings.find_max_by(finding => (finding.rank, finding.is_first))
+  winner = findings.find_max_by(finding => (finding.rank, finding.is_planned))
     else panic("the job allows laying")
   prove if job.allows(:side) { alone.has(Trial(job, :side, :side)) }
   prove if job.allows(:end) { alone.has(Trial(job, :end, :end)) }
@@ -179,22 +183,23 @@ fn Trial.run(self, upright_count: Int) -> Finding {
     rules.matches_grids(rules.retyped(@job, @lower), result.rank.count)
   }
 
-  // With one way, these are the searches that the retyped job would get.
+  // With one way, these are the searches that the retyped job would get. A load with two ways is
+  // only of use if it beats the upright one and matches every plain grid.
   is_mixed = @lower != @upper
   least = if is_mixed { max(upright_count + 1, grid.best_count_in_any_way(@job)) } else { 0 }
-  first = if is_mixed {
+  planned = if is_mixed {
     mixed_search.two_way_load(@job, @lower, @upper, least)
   } else {
-    all_one_way(@job, @lower)
+    one_way_load(@job, @lower)
   }
 
-  second = beam_search.built_load(@job, @lower, @upper, max(least, first.count() + 1))
-  is_first = first.count() >= second.count()
-  load = if is_first { first } else { second }
-  Finding { trial: self, rank: Rank.of(load), load, is_first }
+  fuller = beam_search.fuller_load(@job, @lower, @upper, max(planned.count(), least - 1))
+  is_planned = fuller is none
+  load = fuller else planned
+  Finding { trial: self, rank: Rank.of(load), load, is_planned }
 }
 
-fn all_one_way(job: Job, way: Way) -> Load {
+fn one_way_load(job: Job, way: Way) -> Load {
   layers = pattern_search.planned_load(job.retyped(way)).layers
   ways = List.filled(layers.size, way)
   inspection.inspect(job, layers, ways) catch _ {

@@ -9,29 +9,30 @@ import ./pattern_search { planned_load }
 import ./rules
 import ./turning
 
-// The pattern search's load is only given up for one that holds more.
 pub fn best_upright_load(job: Job) -> Load {
   claim result.job == job and result.is_upright()
   claim rules.matches_grids(job, rules.total_cartons(result.layers))
   claim planned_load(job) returns _
-  claim second_load(job.with_long_sides_first(), planned_load(job).count()) returns _
-  claim if second_load(job.with_long_sides_first(), planned_load(job).count()) returns second {
-    turning.have_same_figures(
-      result,
-      if second.count() > planned_load(job).count() { second } else { planned_load(job) },
-    )
+  claim fuller_upright_load(job.with_long_sides_first(), planned_load(job).count()) returns _
+  claim if fuller_upright_load(
+    job.with_long_sides_first(),
+    planned_load(job).count(),
+  ) returns fuller {
+    turning.have_same_figures(result, fuller else planned_load(job))
   }
 
   // The beam search gets the sides in one order, so the order that they came in can't matter.
-  first = planned_load(job)
-  second = second_load(job.with_long_sides_first(), first.count())
-  if second.count() > first.count() { turning.suited_to(job, second) } else { first }
+  planned = planned_load(job)
+  fuller = fuller_upright_load(job.with_long_sides_first(), planned.count()) else return planned
+  turning.suited_to(job, fuller)
 }
 
-fn second_load(job: Job, to_beat: Int) -> Load {
-  claim result.job.pallet == job.pallet and result.is_upright()
+fn fuller_upright_load(job: Job, to_beat: Int) -> Load? {
+  claim if result is some(load) {
+    load.job.pallet == job.pallet and load.is_upright() and load.count() > to_beat
+  }
 
-  beam_search.built_load(job.retyped(:upright), :upright, :upright, to_beat + 1)
+  beam_search.fuller_load(job.retyped(:upright), :upright, :upright, to_beat)
 }
 
 pub proof fn order_of_sides_is_ignored(a: Job, b: Job) {
