@@ -9,6 +9,7 @@ import ./inspection { Load }
 import ./job { Job, Way }
 import ./merit { Rank }
 import ./patterns
+import ./stock { Outlook, Stock }
 import ./topping
 
 // The search stops after about this many looks at a pair of cartons, or up to three times as many
@@ -30,49 +31,20 @@ const max_width = 256
 // A layer isn't watched if it could bear this many times all that might go on it.
 const ample_strength = 3
 
-// The layers for one way up, with the job as it's retyped for that way.
-data Stock { way: Way, job: Job, catalog: Catalog }
-
-fn Stock.new(job: Job, way: Way) -> Stock {
-  retyped = job.retyped(way).with_long_sides_first()
-  Stock { way, job: retyped, catalog: Catalog(retyped) }
-}
-
-// Returns the most cartons that could rest on a layer of `size`.
-fn Stock.bearing(self, size: Int) -> Int { size * @job.carton.crush_limit / @job.carton.weight }
-
-fn Stock.most_within(self, height: Int) -> Int {
-  densest = @catalog.densest()
-  min(densest * (height / @job.carton.height), densest + @bearing(densest))
-}
-
-// At best, `most` more cartons go on a layer: `layers` more the same way up, and then `beyond`.
-data Outlook { most: Int, layers: Int, beyond: Int = 0 }
-
-fn Stock.outlook(self, height: Int) -> Outlook {
-  Outlook { most: @most_within(height), layers: height / @job.carton.height }
-}
-
-// Returns none if there's no room for a layer of `upper`.
-fn Stock.outlook_under(self, upper: Stock, height: Int) -> Outlook? {
-  var best: Outlook? = none
-  for own in 0..=height - upper.job.carton.height by @job.carton.height {
-    beyond = upper.most_within(height - own)
-    most = @most_within(own) + beyond
-    if most > (best?.most else -1) { best = Outlook { ..@outlook(own), most, beyond } }
-  }
-
-  best
-}
-
 type Builder {
   best: Load,
-  least: Int,  // a stack is dropped once it can't hold this many
-  effort_left: Int,
-  wants_columns: Bool = false,  // whether the upper layers have to reach `least` in plain columns
-  width: Size = 1,
-  was_narrow: Bool = false,  // whether a wider beam would have kept more stacks
+  target: Int,  // a stack is dropped once it can't hold this many cartons
+  effort_left: Int = 0,
 }
+
+// One climb from the deck to the height limit.
+data Pass {
+  width: Size,          // how many stacks a beam keeps
+  wants_columns: Bool,  // whether the upper layers have to reach the target in plain columns
+}
+
+// `was_narrow` says that a wider beam might have kept more stacks.
+data Grown { stacks: List<Frozen<Stack>>, was_narrow: Bool }
 
 // Returns a load that holds more than `to_beat`, if it finds one. If the two ways differ, the load
 // has layers of the first under layers of the second.
@@ -87,39 +59,40 @@ pub fn fuller_load(job: Job, lower: Way, upper: Way, to_beat: Int) -> Load? {
   above: Stock? = if upper == lower { none } else { Stock(job, upper) }
   densest = max(below.catalog.densest(), above?.catalog.densest() else 0)
   effort = usual_effort / 100 * densest.clamp(100, 300)
-  var builder = Builder { best: empty, least: to_beat + 1, effort_left: effort }
+  var builder = Builder { best: empty, target: to_beat + 1 }
 
   // Few pairs of layers fit each other, so half of the effort may go to trying very many of them.
-  if upper != lower {
-    builder.wants_columns = true
-    builder.effort_left -= effort / 2
-    builder.widen(below, above)
-    builder.wants_columns = false
-    builder.effort_left += effort / 2
+  spent = if upper == lower {
+    0
+  } else {
+    builder.widen(below, above, effort / 2, wants_columns: true)
   }
 
-  builder.widen(below, above)
+  _ = builder.widen(below, above, effort - spent, wants_columns: false)
   if builder.best.count() > to_beat { builder.best } else { none }
 }
 
-// Searches again and again, each time with as wide a beam as there seems to be the effort for.
-fn Builder.widen(edit self, lower: Stock, upper: Stock?) {
-  @width = 1
+// Makes pass after pass, each as wide as there seems to be the effort for. Returns how much of
+// `effort` it spent, which may be a little more than all of it.
+fn Builder.widen(edit self, lower: Stock, upper: Stock?, effort: Int, wants_columns: Bool) -> Int {
+  @effort_left = effort
+  var pass = Pass { width: 1, wants_columns }
   loop {
     before = @effort_left
-    @was_narrow = false
-    if upper is some(above) {
-      @climb_both(lower, above)
+    was_narrow = if upper is some(above) {
+      @climb_both(pass, lower, above)
     } else {
-      @climb([@deck(lower)], lower, @best.job.headroom())
+      @climb(pass, [@deck(lower)], lower, @best.job.headroom())
     }
 
-    if not @was_narrow { return }
-    affordable = @width * (@effort_left - finishing_effort) / (before - @effort_left)
-    wider = min(affordable, min(16 * @width, max_width))
-    if wider <= @width { return }
-    @width = wider
+    if not was_narrow { break }
+    affordable = pass.width * (@effort_left - finishing_effort) / (before - @effort_left)
+    wider = min(affordable, min(16 * pass.width, max_width))
+    if wider <= pass.width { break }
+    pass.width = wider
   }
+
+  effort - @effort_left
 }
 
 fn Builder.deck(self, stock: Stock) -> Frozen<Stack> {
@@ -134,50 +107,61 @@ fn Builder.deck(self, stock: Stock) -> Frozen<Stack> {
   })
 }
 
-// Fills `height` with layers from one stock.
-fn Builder.climb(edit self, bases: [Frozen<Stack>], stock: Stock, height: Int) {
-  var stacks = copy bases, left = height - stock.job.carton.height
+// Fills `height` with layers from one stock. Returns whether any beam was narrow.
+fn Builder.climb(edit self, pass: Pass, bases: [Frozen<Stack>], stock: Stock, height: Int) -> Bool {
+  var stacks = copy bases, left = height - stock.job.carton.height, was_narrow = false
   while left >= 0 and not stacks.is_empty() {
-    stacks = @grow(stacks, stock, stock.outlook(left))
+    grown = @grow(pass, stacks, stock, stock.outlook(left))
+    was_narrow = was_narrow or grown.was_narrow
+    stacks = grown.stacks
     @keep_best(stacks)
     left -= stock.job.carton.height
   }
+
+  was_narrow
 }
 
-// Changes to the upper way after each number of lower layers.
-fn Builder.climb_both(edit self, lower: Stock, upper: Stock) {
+// Changes to the upper way after each number of lower layers. Returns whether any beam was narrow.
+fn Builder.climb_both(edit self, pass: Pass, lower: Stock, upper: Stock) -> Bool {
   var stacks: List<Frozen<Stack>> = [@deck(lower)], left: Int = @best.job.headroom()
+  var was_narrow = false
   while @effort_left > finishing_effort {
     left -= lower.job.carton.height
-    stacks = @grow(stacks, lower, lower.outlook_under(upper, left) else return)
-    @climb(stacks, upper, left)
+    ahead = lower.outlook_under(upper, left) else break
+    grown = @grow(pass, stacks, lower, ahead)
+    was_narrow_above = @climb(pass, grown.stacks, upper, left)
+    was_narrow = was_narrow or grown.was_narrow or was_narrow_above
+    stacks = grown.stacks
   }
+
+  was_narrow
 }
 
 // Returns the most promising stacks that have one more layer. Those that repeat their top layer
 // have a beam of their own, so that they don't crowd out the new layers that may lead further.
 fn Builder.grow(
   edit self,
+  pass: Pass,
   stacks: [Frozen<Stack>],
   stock: Stock,
   ahead: Outlook,
-) -> List<Frozen<Stack>> {
+) -> Grown {
   is_bottom = stacks.any(stack => stack.count == 0)
-  var columns = Beam(2 * @width, 0)
+  var columns = Beam(2 * pass.width, 0)
   for stack in stacks {
     if is_bottom or stack.way != stock.way { continue }
     columns.offer(@stacked(stack, stock, stack.top.layer, 1, ahead) else continue)
   }
 
-  width = if is_bottom { 2 * @width } else { @width }
-  var changed = Beam(width, if @wants_columns and ahead.beyond == 0 { @least } else { 0 })
+  width = if is_bottom { 2 * pass.width } else { pass.width }
+  var changed = Beam(width, if pass.wants_columns and ahead.beyond == 0 { @target } else { 0 })
   for stack in stacks { @try_layers(stack, stock, ahead, columns, edit changed) }
 
   var grown = changed.best()
-  if grown.size == width { @was_narrow = true }
+  was_narrow = grown.size == width
   grown = columns.best() + grown
   grown.sort_with((a, b) => a.promise > b.promise)
-  grown
+  Grown { stacks: grown, was_narrow }
 }
 
 // Offers `changed` the stack with each layer on it that may be worth having.
@@ -213,8 +197,8 @@ fn Builder.try_layers(
     to_beat = changed.to_beat.estimate
     to_promise = (to_beat - stack.count - ahead.beyond).ceil_div(ahead.layers + 1)
     least = max(to_promise, if must_widen { stack.top.layer.size + 1 } else { 1 })
-    is_hopeless = stack.most < max(@least, to_beat)
-      or entry.layer.size < max(least, @least - stack.count - ahead.most)
+    is_hopeless = stack.most < max(@target, to_beat)
+      or entry.layer.size < max(least, @target - stack.count - ahead.most)
     if is_hopeless or @effort_left <= finishing_effort { return }
     next = @stacked(stack, stock, entry.layer, least, ahead) else continue
     if next.promise > changed.to_beat and not columns.covers(next) { changed.offer(next) }
@@ -231,7 +215,7 @@ fn Builder.stacked(
   least: Int,
   ahead: Outlook,
 ) -> Stack? {
-  needed = max(least, @least - stack.count - ahead.most)
+  needed = max(least, @target - stack.count - ahead.most)
   room = stack.most - stack.count
   if needed > room { return none }
   var top = try stack.top.with_layer(stock.job, pattern, needed, edit @effort_left)
@@ -243,7 +227,7 @@ fn Builder.stacked(
   size = top.layer.size
   count = stack.count + size
   most = min(stack.most, count + min(ahead.most, stock.bearing(size)))
-  if most < @least { return none }
+  if most < @target { return none }
 
   // The lowest layer of each way carries the most.
   is_lowest = stack.count == 0 or stack.way != stock.way
@@ -269,13 +253,13 @@ fn Builder.stacked(
 fn Builder.keep_best(edit self, stacks: [Frozen<Stack>]) {
   claim @best.job == (old @best).job
 
-  enough = stacks.filter(stack => stack.count >= @least)
+  enough = stacks.filter(stack => stack.count >= @target)
   for stack in enough.sorted_by(stack => (-stack.count, stack.promise.shape.abs())) {
     (layers, ways) = stack.layers()
     @effort_left -= stack.count * inspecting_effort_per_carton
     load = inspection.inspect(@best.job, layers, ways) catch _ { continue }
     if Rank.of(load) > Rank.of(@best) { @best = load }
-    @least = stack.count
+    @target = stack.count
     return
   }
 }
