@@ -52,6 +52,8 @@ pub fn Beam.offer(edit self, take stack: Stack) {
   if stack.promise <= @to_beat or @covers(stack) { return }
   layer = copy stack.top.layer
   @stacks[layer] = Frozen.of(stack)
+
+  // Trimming takes a sort, so it waits until there are twice as many as are wanted.
   if @stacks.size < 2 * @width { return }
   kept = @best()
   @to_beat = kept[@width - 1].promise

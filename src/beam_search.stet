@@ -20,7 +20,13 @@ const inspecting_effort_per_carton = 100
 // A job with room for more layers than this isn't searched.
 const max_layers = 200
 
+// A beam keeps all of its stacks in memory, and a wider one than this seldom finds more.
 const max_width = 256
+
+// A pass's cost is guessed from the one before, and a pass that runs out of effort has to finish in
+// columns. So a pass is at most this many times as wide as the last. Small steps would spend the
+// effort on narrow passes, and this one reaches `max_width` in two.
+const max_widening = 16
 
 type Builder {
   best: Load,
@@ -44,9 +50,10 @@ pub fn fuller_load(job: Job, lower: Way, upper: Way, to_beat: Int) -> Load? {
   var builder = Builder { best: empty, target: to_beat + 1 }
 
   // Few pairs of layers fit each other, so half of the effort may go to trying very many of them.
-  var spent = 0
-  if upper != lower {
-    spent = builder.widen(below, above, effort / 2, wants_columns: true)
+  spent = if upper == lower {
+    0
+  } else {
+    builder.widen(below, above, effort / 2, wants_columns: true)
   }
 
   _ = builder.widen(below, above, effort - spent, wants_columns: false)
@@ -68,7 +75,7 @@ fn Builder.widen(edit self, lower: Stock, upper: Stock?, effort: Int, wants_colu
 
     if not was_narrow { break }
     affordable = pass.width * (@effort_left - finishing_effort) / (before - @effort_left)
-    wider = min(affordable, min(16 * pass.width, max_width))
+    wider = min(affordable, min(max_widening * pass.width, max_width))
     if wider <= pass.width { break }
     pass.width = wider
   }
