@@ -20,8 +20,8 @@ import ./turning
 // instead of time gives the same answer on every machine.
 const effort_per_stage = 40_000_000
 
-// How many of the densest patterns are tried as the bottom layer of a mixed stack.
-const mixed_bottoms = 16
+// How many of the densest patterns are tried as the bottom layer under other patterns.
+const varied_bottoms = 16
 
 // How many of them are stacked in columns to be given a different top layer.
 const topped_bottoms = 8
@@ -91,7 +91,7 @@ fn Search.run(job: Job) -> Search {
   search.try_each(candidates, pattern => stacking.columns(job, pattern))
   search.try_mirrored(candidates)
   uppers = patterns.uppers(job, candidates)
-  search.try_mixed(candidates.first_items(mixed_bottoms), uppers)
+  search.try_varied(candidates.first_items(varied_bottoms), uppers)
   search.try_toppings(candidates.first_items(topped_bottoms), uppers)
   search
 }
@@ -106,7 +106,7 @@ fn Search.try_mirrored(edit self, candidates: [Layer]) {
   @try_each(pairs, ((at, image)) => stacking.alternating(job, candidates[at], image))
 }
 
-fn Search.try_mixed(edit self, bottoms: [Layer], uppers: [Layer]) {
+fn Search.try_varied(edit self, bottoms: [Layer], uppers: [Layer]) {
   job = @job
   @try_each(bottoms, bottom => stacking.widening(job, bottom, uppers))
   var pairs = List<(Size, Size)>()
